@@ -1,0 +1,59 @@
+// The heating network, as the engineer describes it in a JSON file.
+import json { Json }
+import ./units { Celsius, Coordinate, Delay, Difference, FlowSpeed, PipeLength }
+
+pub data Plant {
+  x_m: Coordinate,
+  y_m: Coordinate,
+  floor_c: Celsius,
+  ceiling_c: Celsius,
+  ramp_c_per_hour: Difference,
+} where floor_c <= ceiling_c, "floor_c is above ceiling_c"
+
+pub type Name = Text where not it.is_blank(), "can't be blank"
+
+pub data Substation {
+  name: Name,
+  x_m: Coordinate,
+  y_m: Coordinate,
+  pipe_m: PipeLength,
+  flow_m_per_s: FlowSpeed,
+}
+
+pub data Network { plant: Plant, substations: List<Substation> }
+
+Network is Json
+
+pub type Problem = no_substations | repeated_name(Text)
+
+Problem is Shown {
+  fn text(self) -> LogLine {
+    match self {
+      :no_substations => "there are no substations"
+      :repeated_name(name) => "two substations are named {name}"
+    }
+  }
+}
+
+// Unknown fields are refused, so that a misspelled one isn't silently ignored.
+pub fn parse(source: [u8]) -> Network {
+  network = json.decode_strict<Network>(source)
+  if network.substations.is_empty() { fail Problem.no_substations }
+
+  var names = Set<Text>()
+  for substation in network.substations {
+    if names.has(substation.name) { fail Problem.repeated_name(substation.name) }
+    names.add(substation.name)
+  }
+
+  network
+}
+
+// The minutes that water takes to get here from the plant.
+pub fn Substation.delay(self) -> Delay {
+  // After that many minutes the water has covered the pipe, and a minute sooner it hasn't.
+  claim @flow_m_per_s.units * 60 * result >= @pipe_m.units
+  claim @flow_m_per_s.units * 60 * (result - 1) < @pipe_m.units
+
+  @pipe_m.units.ceil_div(@flow_m_per_s.units * 60)
+}
