@@ -1,5 +1,6 @@
 // The heating network, as the engineer describes it in a JSON file.
 import json { Json }
+import ./curve { Curve }
 import ./units { Celsius, Coordinate, Delay, Difference, FlowSpeed, PipeLength }
 
 pub data Plant {
@@ -18,6 +19,7 @@ pub data Substation {
   y_m: Coordinate,
   pipe_m: PipeLength,
   flow_m_per_s: FlowSpeed,
+  needs: Curve,
 }
 
 pub data Network { plant: Plant, substations: List<Substation> }

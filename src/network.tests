@@ -1,7 +1,11 @@
 import json
 
 const plant = `{"x_m":0,"y_m":0,"floor_c":70,"ceiling_c":110,"ramp_c_per_hour":2.5}`
-const mill = `{"name":"Mill","x_m":10,"y_m":-20.5,"pipe_m":900,"flow_m_per_s":1.5}`
+const points = `[{"outdoor_c":-18,"supply_c":105},{"outdoor_c":12,"supply_c":70}]`
+const mill = `
+  {"name":"Mill","x_m":10,"y_m":-20.5,"pipe_m":900,"flow_m_per_s":1.5,
+   "needs":[{"outdoor_c":-18,"supply_c":105},{"outdoor_c":12,"supply_c":70}]}
+  `
 
 fn file_with(substations: Str) -> Text { "\{\"plant\":{plant},\"substations\":[{substations}]}" }
 
@@ -39,6 +43,9 @@ test "an impossible value is refused, and named" {
     ("Mill", " ", "substations[0].name"),
     ("2.5", "-2.5", "plant.ramp_c_per_hour"),
     ("110", "69.99", "plant"),
+    (points, "[]", "substations[0].needs"),
+    ("-18", "12", "substations[0].needs"),
+    ("-18", "13", "substations[0].needs"),
     ("pipe_m", "pipe_km", "substations[0].pipe_km"),
   )
   var path = ""
