@@ -2,6 +2,7 @@
 import json { Json }
 import ./curve { Curve }
 import ./units { Celsius, Coordinate, Delay, Difference, FlowSpeed, PipeLength }
+import ./weather { Climate }
 
 pub data Plant {
   x_m: Coordinate,
@@ -22,7 +23,7 @@ pub data Substation {
   needs: Curve,
 }
 
-pub data Network { plant: Plant, substations: List<Substation> }
+pub data Network { plant: Plant, substations: List<Substation>, climate: Climate = Climate {} }
 
 Network is Json
 

@@ -1,0 +1,73 @@
+import ./units { Coordinate }
+
+const plant = Place { east: 0.0, north: 0.0 }
+
+fn place_at(east: i16, north: i16) -> Place { Place { east: F64(east), north: F64(north) } }
+
+fn first_days(weather: Weather, days: Int) -> List<Celsius> {
+  List.filled_by(days * 24, hour => weather.outdoor(plant, hour))
+}
+
+test "a seed repeats its weather, and the next seed doesn't" (seed: u64) {
+  days = first_days(Weather(Climate {}, seed), 2)
+  expect first_days(Weather(Climate {}, seed), 2) == days
+  expect first_days(Weather(Climate {}, seed +% 1), 2) != days
+}
+
+test "any weather stays within its climate" (
+  climate: Climate,
+  seed: u64,
+  east: Coordinate,
+  north: Coordinate,
+  hour: u32,
+) {
+  outdoor = Weather(climate, seed).outdoor(Place { east: F64(east), north: F64(north) }, hour)
+  expect climate.coldest() <= outdoor <= climate.warmest()
+}
+
+test "no hour is more than 3 degrees from the last" (seed: u64, east: i16, north: i16) {
+  weather = Weather(Climate {}, seed)
+  place = place_at(east, north)
+  for hour in 0..400 {
+    expect (weather.outdoor(place, hour + 1) - weather.outdoor(place, hour)).abs() <= 3
+  }
+}
+
+test "places 100 m apart are within 0.3 degrees" (seed: u64, east: i16, north: i16, hour: u16) {
+  weather = Weather(Climate {}, seed)
+  here = place_at(east, north)
+  there = Place { east: here.east + 60.0, north: here.north + 80.0 }
+  expect (weather.outdoor(here, hour) - weather.outdoor(there, hour)).abs() <= 0.3
+}
+
+// The mean difference from the plant's temperature over 100 days, with no snaps to add to it.
+fn mean_difference(meters: F64) -> F64 {
+  weather = Weather(Climate { snap_depth_c: 0 }, 1)
+  there = Place { east: meters * 0.6, north: meters * 0.8 }
+  var total = 0.0
+  for hour in 0..2400 {
+    total += F64((weather.outdoor(plant, hour) - weather.outdoor(there, hour)).abs())
+  }
+
+  total / 2400.0
+}
+
+test "near places have more alike weather than far ones" {
+  expect mean_difference(200.0) * 3.0 < mean_difference(1000.0)
+  expect mean_difference(1000.0) * 2.0 < mean_difference(8000.0)
+  expect mean_difference(8000.0) > 0.5
+}
+
+test "the first day meets a snap, and every five days have a snap and a thaw" (seed: u64) {
+  only_snaps = Climate { mean_c: 0, daily_swing_c: 0, snap_depth_c: 10, local_spread_c: 0 }
+  hours = first_days(Weather(only_snaps, seed), 20)
+  expect hours[23] < -6
+  for period in hours.chunks(120) {
+    expect period.any(outdoor => outdoor <= -7) and period[119] == 0
+  }
+}
+
+test "afternoons are warmer than nights" {
+  hours = first_days(Weather(Climate { snap_depth_c: 0, local_spread_c: 0 }, 1), 1)
+  expect hours[3] == -4.5 and hours[15] == 0.5
+}
