@@ -2,7 +2,7 @@
 import json { Json }
 import ./curve { Curve }
 import ./units { Celsius, Coordinate, Delay, Difference, FlowSpeed, PipeLength }
-import ./weather { Climate }
+import ./weather { Climate, Place }
 
 pub data Plant {
   x_m: Coordinate,
@@ -59,4 +59,8 @@ pub fn Substation.delay(self) -> Delay {
   claim @flow_m_per_s.units * 60 * (result - 1) < @pipe_m.units
 
   @pipe_m.units.ceil_div(@flow_m_per_s.units * 60)
+}
+
+pub fn Network.place_of(self, substation: Substation) -> Place {
+  Place { east: F64(substation.x_m - @plant.x_m), north: F64(substation.y_m - @plant.y_m) }
 }

@@ -1,0 +1,52 @@
+import ./samples { village }
+
+test "water that's too cool for a single minute of the hour is a shortfall" {
+  schedule = Schedule { lead_hours: 2, settings: [90, 79.99, 90, 90, 90] }
+  (delay, expected) = each(
+    (0, [false, false, false]),
+    (1, [true, false, false]),
+    (60, [true, false, false]),
+    (61, [true, true, false]),
+    (119, [true, true, false]),
+    (120, [false, true, false]),
+  )
+  load = Load { delay, needs: [80, 80, 80] }
+  for hour in 0..3 {
+    expect read_hour(schedule, load, hour).is_underheated() == expected[hour]
+  }
+}
+
+test "receiving exactly the need isn't a shortfall" {
+  expect not Reading { need: 80, received: 80 }.is_underheated()
+  expect Reading { need: 80, received: 95 }.shortfall() == 0
+  expect Reading { need: 80, received: 79.99 }.shortfall() == 0.01
+}
+
+test "each need follows the weather where the substation stands" (seed: u64) {
+  trial = Trial(village(), 1, seed)
+  for hour in 0..24 {
+    outdoor = trial.weather.outdoor(Place { east: -2000.0, north: 3000.0 }, hour)
+    exact = 130.0 - (F64(outdoor) + 30.0) * 65.0 / 40.0
+    expect exact - 0.000001 < F64(trial.reading(1, hour).need) < exact + 0.01
+  }
+}
+
+test "only a need above the ceiling goes unmet" (seed: u64) {
+  trial = Trial(village(), 3, seed)
+  for hour in 0..72 {
+    expect not trial.reading(0, hour).is_underheated()
+    farm = trial.reading(1, hour)
+    expect farm.shortfall() == max(farm.need - 100, 0)
+  }
+}
+
+test "moving the whole network doesn't change the trial" {
+  var moved = village()
+  moved.plant.x_m += 500_000
+  for edit substation in moved.substations { substation.x_m += 500_000 }
+  expect Trial(moved, 2, 1).loads == Trial(village(), 2, 1).loads
+}
+
+test "hours are labeled from day 1" {
+  expect hour_label(0) == "day 1 00:00" and hour_label(47) == "day 2 23:00"
+}
