@@ -1,12 +1,16 @@
-// coldsnap NETWORK
+// coldsnap NETWORK --days N --seed N
 import cli
 import io
 import system
 import ./network
+import ./report
+import ./trial { Days, Trial }
 
 // Tries a heating network's supply schedule against invented cold snaps.
 data Options {
   network: cli.File,  // the JSON file that describes the network
+  days: Days,         // how many days the trial lasts
+  seed: u64,          // chooses the weather
 }
 
 Options is cli.Cli { network as "NETWORK" }
@@ -20,10 +24,13 @@ fn read_network(file: cli.File) -> network.Network {
 }
 
 fn run(options: Options) {
-  for substation in read_network(options.network).substations {
-    io.write_stdout("{substation.name}: {substation.delay()} min\n") catch e {
-      fail Failure.write_failed("the output is incomplete: {e}")
-    }
+  trial = Trial(read_network(options.network), options.days, options.seed)
+  for warning in report.curve_warnings(trial) {
+    Log.line("coldsnap: warning: {system.unquoted_line(warning)}")
+  }
+
+  io.write_stdout(report.shortfall_table(trial)) catch e {
+    fail Failure.write_failed("the table is incomplete: {e}")
   }
 }
 

@@ -1,0 +1,59 @@
+// The table of shortfalls that ends a trial.
+import unicode
+import ./trial { Trial, hour_label }
+import ./units { Degrees }
+
+// One substation's shortfalls over the whole trial.
+data Tally {
+  hours_short: Size = 0,
+  degree_hours: Degrees = 0,
+  worst: Degrees = 0,
+  worst_hour: Size = 0,  // the earliest, if there's a tie
+}
+
+fn tally_of(trial: Trial, substation: Size) -> Tally {
+  var tally = Tally {}
+  for hour in 0..trial.hours {
+    reading = trial.reading(substation, hour)
+    if not reading.is_underheated() { continue }
+    tally.hours_short += 1
+    tally.degree_hours += reading.shortfall()
+    if reading.shortfall() > tally.worst {
+      tally.worst = reading.shortfall()
+      tally.worst_hour = hour
+    }
+  }
+
+  tally
+}
+
+pub fn shortfall_table(trial: Trial) -> Text {
+  var rows: List<List<Text>> = [
+    ["Substation", "Delay (min)", "Hours short", "Degree-hours", "Worst (°C)", "Worst hour"],
+  ]
+  for index, substation in trial.network.substations {
+    tally = tally_of(trial, index)
+    rows.push([
+      substation.name,
+      "{trial.loads[index].delay}",
+      "{tally.hours_short}",
+      "{tally.degree_hours}",
+      "{tally.worst}",
+      if tally.hours_short > 0 { hour_label(tally.worst_hour) } else { "-" },
+    ])
+  }
+
+  unicode.format_table(rows, [:left, :right, :right, :right, :right, :left])
+}
+
+// A curve stays level past its coldest point, which may understate the need, and hide a shortfall.
+pub fn curve_warnings(trial: Trial) -> List<Text> {
+  trial.network.substations.filter_map(substation => {
+    place = trial.network.place_of(substation)
+    curve_end = substation.needs[0].outdoor_c
+    var coldest = curve_end
+    for hour in 0..trial.hours { coldest = min(coldest, trial.weather.outdoor(place, hour)) }
+    if coldest == curve_end { return none }
+    "{substation.name} fell to {coldest} °C, but its needs are only given down to {curve_end} °C"
+  })
+}
