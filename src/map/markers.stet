@@ -1,0 +1,43 @@
+// The plant, its pipes and the substations.
+import markup
+import /src/trial { Reading, Trial }
+import /src/weather { Place }
+import ./frame { Frame, Pixel, px }
+
+// The two differ in shape as well as color, so that they can be told apart in print.
+pub type Marker = supplied | underheated
+
+pub fn marker_for(reading: Reading) -> Marker {
+  if reading.is_underheated() { :underheated } else { :supplied }
+}
+
+fn Marker.outline(self, at: Pixel) -> Text {
+  match self {
+    :supplied => "M{px(at.x - 5.0)} {px(at.y)}a5 5 0 0 0 10 0a5 5 0 0 0-10 0z"
+    :underheated => "M{px(at.x)} {px(at.y + 10.0)}l-10-17h20z"
+  }
+}
+
+pub fn draw(trial: Trial, frame: Frame, hour: Size) -> Html {
+  plant = frame.pixel_of(Place { east: 0.0, north: 0.0 })
+  var pipes = "", supplied = List<Html>(), underheated = List<Html>()
+  for index, substation in trial.network.substations {
+    at = frame.pixel_of(trial.network.place_of(substation))
+    pipes.add("M{px(plant.x)} {px(plant.y)}L{px(at.x)} {px(at.y)}")
+
+    reading = trial.reading(index, hour)
+    marker = marker_for(reading)
+    tooltip = "{substation.name}: needs {reading.need} °C, receives {reading.received} °C"
+    edit layer = if marker is :underheated { underheated } else { supplied }
+    layer.push(
+      "<path class=\"{marker.name}\" d=\"{marker.outline(at)}\"><title>{tooltip}</title></path>\n"
+    )
+  }
+
+  // Shortfalls come last, so that nothing hides one.
+  """
+    <path class="pipe" d="{pipes}"/>
+    <rect class="plant" x="{px(plant.x - 8.0)}" y="{px(plant.y - 8.0)}" width="16" height="16"/>
+    {supplied}{underheated}
+    """
+}

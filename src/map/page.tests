@@ -1,0 +1,40 @@
+import /src/samples { village }
+
+fn page_of(trial: Trial, hour: Size) -> Text { draw(trial, Frame.around(trial.network), hour) }
+
+// The tooltips of the markers that have this class.
+fn marked(svg: Str, class: Str) -> List<Text> {
+  svg.lines().filter(line => line.starts_with("<path class=\"{class}\"")).map(line => {
+    (_, some(rest)) = line.cut_text("<title>") else panic("a marker has a tooltip")
+    Text(rest.cut(':').0)
+  })
+}
+
+test "a map marks exactly the substations that some minute left short" {
+  trial = Trial(village(), 2, 7)
+  var hours_short = 0
+  for hour in 0..48 {
+    var short = List<Text>(), supplied = List<Text>()
+    for index, (name, delay) in [("Mill", 10), ("Farm", 150)] {
+      need = trial.loads[index].needs[hour]
+      received = List.filled_by(60, minute => trial.schedule.setting_at(hour * 60 + minute - delay))
+      if received.any(water => water < need) { short.push(name) } else { supplied.push(name) }
+    }
+
+    svg = page_of(trial, hour)
+    expect marked(svg, "underheated") == short and marked(svg, "supplied") == supplied
+    expect svg.contains("{short.size} of 2 substations underheated")
+    hours_short += short.size
+  }
+
+  expect 0 < hours_short < 48
+}
+
+test "a name can't break the SVG" {
+  var network = village()
+  network.substations[0].name = "<b>A & B\u{1}"
+  svg = page_of(Trial(network, 1, 7), 0)
+  expect svg.contains("&lt;b&gt;A &amp; B")
+    and not svg.contains("<b>")
+    and not svg.contains("\u{1}")
+}

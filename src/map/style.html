@@ -1,0 +1,9 @@
+<style>
+text { font: 12px sans-serif; fill: #1c2733 }
+.title { font-size: 22px; font-weight: bold }
+.note { fill: #566372 }
+.pipe { stroke: #1c2733; stroke-opacity: 0.35; stroke-width: 1.2 }
+.plant { fill: #1c2733; stroke: #fff; stroke-width: 1.5 }
+.supplied { fill: #fff; stroke: #1c2733; stroke-width: 1.5 }
+.underheated { fill: #d92b1c; stroke: #fff; stroke-width: 1.5; stroke-linejoin: round }
+</style>
