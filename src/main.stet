@@ -1,7 +1,8 @@
-// coldsnap NETWORK --days N --seed N
+// coldsnap NETWORK --days N --seed N --out FOLDER
 import cli
 import io
 import system
+import ./map/folder
 import ./network
 import ./report
 import ./trial { Days, Trial }
@@ -11,9 +12,10 @@ data Options {
   network: cli.File,  // the JSON file that describes the network
   days: Days,         // how many days the trial lasts
   seed: u64,          // chooses the weather
+  out: cli.File,      // the folder for the hourly maps
 }
 
-Options is cli.Cli { network as "NETWORK" }
+Options is cli.Cli { network as "NETWORK", out as "--out FOLDER" }
 
 // The ways that a run can fail. Each one holds the message for the user.
 type Failure = bad_input(Text) | write_failed(Text)
@@ -25,6 +27,8 @@ fn read_network(file: cli.File) -> network.Network {
 
 fn run(options: Options) {
   trial = Trial(read_network(options.network), options.days, options.seed)
+  folder.save_maps(trial, options.out.path()) catch e { fail Failure.write_failed("{e}") }
+
   for warning in report.curve_warnings(trial) {
     Log.line("coldsnap: warning: {system.unquoted_line(warning)}")
   }

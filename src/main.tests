@@ -1,22 +1,86 @@
 // These tests run the real main on a simulated machine.
-import server/scenarios { CommandResult, run_command, write_file }
+import server/scenarios { CommandResult, check_concurrent, read_file, run_command, write_file }
 import ./samples { village, village_json }
+
+const one_day = "--days 1 --seed 7 --out maps"
 
 fn with_tool(scene: fn()) {
   scenarios.run(main, autostart: false, files: [("village.json", village_json)], scene)
 }
 
-test "a trial ends with its table" with scenarios {
+fn first_day_maps(folder: Str) -> List<Text> {
+  List.filled_by(24, hour => {
+    read_file("{folder}/day-001-hour-{hour.zero_pad(2)}.svg") else panic("each hour has a map")
+  })
+}
+
+test "a trial saves a map for each hour, and ends with a table that agrees" with scenarios {
   table_text = report.shortfall_table(Trial(village(), 1, 7))
   with_tool(() => {
-    expect run_command("village.json --days 1 --seed 7") == CommandResult { stdout: table_text }
+    expect run_command("village.json {one_day}") == CommandResult { stdout: table_text }
+
+    maps = first_day_maps("maps")
+    for hour, svg in maps { expect svg.contains("day 1 {hour.zero_pad(2)}:00</title>") }
+    marked = maps.count(svg => svg.contains(`class="underheated"`))
+    expect marked > 0 and table_text.lines()[2].words().get(2) == "{marked}"
+    expect read_file("maps/day-002-hour-00.svg") is none
+  })
+}
+
+test "the same seed gives the same maps, and another seed replaces them" with scenarios {
+  with_tool(() => {
+    expect run_command("village.json {one_day}")
+      == run_command("village.json --days 1 --seed 7 --out again")
+    expect first_day_maps("maps") == first_day_maps("again")
+
+    expect run_command("village.json --days 1 --seed 8 --out again").exit_code == 0
+    expect first_day_maps("again").all(svg => svg.contains("Seed 8 "))
+  })
+}
+
+test "a longer trial's maps aren't mixed with a shorter one's" with scenarios {
+  with_tool(() => {
+    expect run_command("village.json --days 2 --seed 8 --out maps").exit_code == 0
+    before = first_day_maps("maps")
+    expect run_command("village.json {one_day}") == CommandResult {
+      exit_code: 3,
+      stderr: "coldsnap: \"day-002-hour-00.svg\" is from a trial of another length. "
+        + "Remove the old maps, or choose another --out\n",
+    }
+
+    expect first_day_maps("maps") == before
+  })
+}
+
+test "other files in the folder are left alone" with scenarios {
+  with_tool(() => {
+    write_file("maps/notes.svg", "mine")
+    expect run_command("village.json {one_day}").exit_code == 0
+    expect read_file("maps/notes.svg") == "mine"
+  })
+}
+
+test "two trials into one folder act as if one ran after the other" with scenarios {
+  set_time_limit(120s)
+  with_tool(() => {
+    check_concurrent("village.json {one_day}", "village.json --days 1 --seed 8 --out maps")
+  })
+}
+
+test "there's no table if the maps can't be saved" with scenarios {
+  with_tool(() => {
+    outcome = run_command("village.json --days 1 --seed 7 --out village.json")
+    expect outcome.exit_code == 3
+      and outcome.stdout == ""
+      and outcome.stderr.contains("village.json")
+    expect read_file("village.json") == village_json
   })
 }
 
 test "weather past a curve's end is a warning, and the trial goes on" with scenarios {
   with_tool(() => {
     write_file("mild.json", village_json.replace("-30", "0"))
-    outcome = run_command("mild.json --days 1 --seed 7")
+    outcome = run_command("mild.json {one_day}")
     expect outcome.exit_code == 0
       and outcome.stderr.starts_with("coldsnap: warning: Mill fell to -")
   })
@@ -25,17 +89,17 @@ test "weather past a curve's end is a warning, and the trial goes on" with scena
 test "days and a seed are required, and have to be in range" with scenarios {
   arguments = each("--days 1", "--seed 1", "--days 0 --seed 1", "--days 1 --seed=-1")
   with_tool(() => {
-    expect run_command("village.json {arguments}").exit_code == 2
+    expect run_command("village.json {arguments} --out maps").exit_code == 2
   })
 }
 
 test "a network that's missing or wrong is refused" with scenarios {
   with_tool(() => {
-    expect run_command("x --days 1 --seed 7")
+    expect run_command("x {one_day}")
       == CommandResult { exit_code: 2, stderr: "coldsnap: \"x\": no such file or folder\n" }
 
     write_file("twins.json", village_json.replace("Farm", "Mill"))
-    expect run_command("twins.json --days 1 --seed 7") == CommandResult {
+    expect run_command("twins.json {one_day}") == CommandResult {
       exit_code: 2,
       stderr: "coldsnap: twins.json: two substations are named Mill\n",
     }
