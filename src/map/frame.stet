@@ -44,5 +44,12 @@ pub fn Frame.pixel_of(self, place: Place) -> Pixel {
   }
 }
 
+pub fn Frame.place_of(self, pixel: Pixel) -> Place {
+  Place {
+    east: @center.east + (pixel.x - map_area.left - map_area.width / 2.0) * @meters_per_pixel,
+    north: @center.north - (pixel.y - map_area.top - map_area.height / 2.0) * @meters_per_pixel,
+  }
+}
+
 // A coordinate as the SVG has it.
 pub fn px(coordinate: F64) -> F64 { (coordinate * 10.0).round() / 10.0 }

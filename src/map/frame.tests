@@ -23,3 +23,9 @@ test "the plant and every substation are on the map" (spots: [(Coordinate, Coord
     expect map_area.left < pixel.x < map_area.right() and map_area.top < pixel.y < map_area.bottom()
   }
 }
+
+test "a place's pixel leads back to it" {
+  frame = Frame.around(village())
+  place = frame.place_of(frame.pixel_of(Place { east: 700.0, north: -300.0 }))
+  expect px(place.east) == 700.0 and px(place.north) == -300.0
+}

@@ -1,10 +1,12 @@
 // One hour's SVG file.
 import markup
 import /src/trial { Trial, hour_label }
-import ./frame { Frame, map_area }
+import ./field
+import ./frame { Area, Frame }
 import ./markers
 
 const style: Html = embed "style.html"
+const color_key_area = Area { left: 504.0, top: 644.0, width: 280.0, height: 12.0 }
 
 pub fn draw(trial: Trial, frame: Frame, hour: Size) -> Text {
   total = trial.network.substations.size
@@ -18,12 +20,12 @@ pub fn draw(trial: Trial, frame: Frame, hour: Size) -> Text {
   summary = "Seed {trial.weather.seed} · plant set to {setting} °C · "
     + "{short} of {total.with_noun("substation", "substations")} underheated"
   svg: Html = """
-    <svg xmlns="http://www.w3.org/2000/svg" width="808" height="656" viewBox="0 0 808 656">
+    <svg xmlns="http://www.w3.org/2000/svg" width="808" height="690" viewBox="0 0 808 690">
     <title>{title}</title>
     {style}<rect width="100%" height="100%" fill="#fff"/>
     <text class="title" x="24" y="36">{title}</text>
     <text class="note" x="24" y="57">{summary}</text>
-    <rect x="{map_area.left}" y="{map_area.top}" width="{map_area.width}" height="{map_area.height}" fill="#dde8f2"/>
+    {field.draw(trial.weather, frame, hour)}{field.draw_key(trial.weather.climate, color_key_area)}
     {markers.draw(trial, frame, hour)}</svg>
 
     """

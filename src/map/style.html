@@ -2,6 +2,9 @@
 text { font: 12px sans-serif; fill: #1c2733 }
 .title { font-size: 22px; font-weight: bold }
 .note { fill: #566372 }
+.middle { text-anchor: middle }
+.end { text-anchor: end }
+.band { fill-rule: evenodd; stroke: #fff; stroke-opacity: 0.6; stroke-width: 0.8 }
 .pipe { stroke: #1c2733; stroke-opacity: 0.35; stroke-width: 1.2 }
 .plant { fill: #1c2733; stroke: #fff; stroke-width: 1.5 }
 .supplied { fill: #fff; stroke: #1c2733; stroke-width: 1.5 }
