@@ -15,7 +15,7 @@ pub data Climate is Json {
   daily_swing_c: Amount = 2.5,  // how far the afternoon is above the mean, and the night below
   snap_depth_c: Amount = 18,    // how far the deepest snap takes the temperature down
   local_spread_c: Amount = 4,   // how far a patch can be from its surroundings
-  patch_m: PatchSize = 6000,
+  patch_m: PatchSize = 12_000,
 }
 
 pub fn Climate.coldest(self) -> Degrees {
@@ -44,9 +44,8 @@ pub fn Weather.new(climate: Climate, seed: u64) -> Weather {
   patches = perlin.Noise {
     grid_spacing: F64(climate.patch_m),
     seed: rng.next(),
-    kind: :gradient,
     octaves: 2,
-    gain: 0.4,
+    gain: 0.3,
   }
 
   Weather { climate, seed, patches, front_heading: tau * rng.float() }
