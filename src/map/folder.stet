@@ -1,7 +1,6 @@
 // Saves a trial's maps, one file for each hour.
 import io
 import /src/trial { Trial }
-import ./frame { Frame }
 import ./page
 
 pub data LeftoverMap { name: Text }
@@ -36,10 +35,10 @@ pub fn save_maps(trial: Trial, folder: Path) {
     if is_map_name(name) and not replaced.has(name) { fail LeftoverMap { name } }
   }
 
-  frame = Frame.around(trial.network)
+  layout = page.Layout.of(trial)
   for hour, name in names {
     // The seed can make a map again, so it isn't worth a sync.
-    io.save("{folder}/{name}", page.draw(trial, frame, hour), durable: false)
+    io.save("{folder}/{name}", page.draw(trial, layout, hour), durable: false)
   }
 }
 

@@ -10,6 +10,20 @@ pub fn Area.right(self) -> F64 { @left + @width }
 
 pub fn Area.bottom(self) -> F64 { @top + @height }
 
+pub fn Area.holds(self, other: Area) -> Bool {
+  @left <= other.left
+    and other.right() <= @right()
+    and @top <= other.top
+    and other.bottom() <= @bottom()
+}
+
+pub fn Area.overlaps(self, other: Area) -> Bool {
+  @left < other.right()
+    and other.left < @right()
+    and @top < other.bottom()
+    and other.top < @bottom()
+}
+
 pub const map_area = Area { left: 24.0, top: 72.0, width: 760.0, height: 560.0 }
 
 // Room for the labels of the outermost substations.

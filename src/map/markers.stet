@@ -11,7 +11,7 @@ pub fn marker_for(reading: Reading) -> Marker {
   if reading.is_underheated() { :underheated } else { :supplied }
 }
 
-fn Marker.outline(self, at: Pixel) -> Text {
+pub fn Marker.outline(self, at: Pixel) -> Text {
   match self {
     :supplied => "M{px(at.x - 5.0)} {px(at.y)}a5 5 0 0 0 10 0a5 5 0 0 0-10 0z"
     :underheated => "M{px(at.x)} {px(at.y + 10.0)}l-10-17h20z"

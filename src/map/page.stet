@@ -3,12 +3,22 @@ import markup
 import /src/trial { Trial, hour_label }
 import ./field
 import ./frame { Area, Frame }
+import ./labels { Label, arrange }
+import ./legend
 import ./markers
 
 const style: Html = embed "style.html"
 const color_key_area = Area { left: 504.0, top: 644.0, width: 280.0, height: 12.0 }
 
-pub fn draw(trial: Trial, frame: Frame, hour: Size) -> Text {
+// What's the same in every hour's map.
+pub type Layout { frame: Frame, labels: List<Label> }
+
+pub fn Layout.of(trial: Trial) -> Layout {
+  frame = Frame.around(trial.network)
+  Layout { frame, labels: arrange(trial.network, frame) }
+}
+
+pub fn draw(trial: Trial, layout: Layout, hour: Size) -> Text {
   total = trial.network.substations.size
   var short = 0
   for index in 0..total {
@@ -25,8 +35,9 @@ pub fn draw(trial: Trial, frame: Frame, hour: Size) -> Text {
     {style}<rect width="100%" height="100%" fill="#fff"/>
     <text class="title" x="24" y="36">{title}</text>
     <text class="note" x="24" y="57">{summary}</text>
-    {field.draw(trial.weather, frame, hour)}{field.draw_key(trial.weather.climate, color_key_area)}
-    {markers.draw(trial, frame, hour)}</svg>
+    {field.draw(trial.weather, layout.frame, hour)}{field.draw_key(trial.weather.climate, color_key_area)}
+    {markers.draw(trial, layout.frame, hour)}{labels.draw(trial, layout.labels, hour)}
+    {legend.draw(layout.frame)}</svg>
 
     """
   svg.xml()

@@ -1,6 +1,6 @@
 import /src/samples { village }
 
-fn page_of(trial: Trial, hour: Size) -> Text { draw(trial, Frame.around(trial.network), hour) }
+fn page_of(trial: Trial, hour: Size) -> Text { draw(trial, Layout.of(trial), hour) }
 
 // The tooltips of the markers that have this class.
 fn marked(svg: Str, class: Str) -> List<Text> {

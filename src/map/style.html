@@ -7,6 +7,10 @@ text { font: 12px sans-serif; fill: #1c2733 }
 .band { fill-rule: evenodd; stroke: #fff; stroke-opacity: 0.6; stroke-width: 0.8 }
 .pipe { stroke: #1c2733; stroke-opacity: 0.35; stroke-width: 1.2 }
 .plant { fill: #1c2733; stroke: #fff; stroke-width: 1.5 }
-.supplied { fill: #fff; stroke: #1c2733; stroke-width: 1.5 }
-.underheated { fill: #d92b1c; stroke: #fff; stroke-width: 1.5; stroke-linejoin: round }
+.supplied, .supplied-key { fill: #fff; stroke: #1c2733; stroke-width: 1.5 }
+.underheated, .underheated-key { fill: #d92b1c; stroke: #fff; stroke-width: 1.5; stroke-linejoin: round }
+.label { font-weight: bold; text-anchor: middle; paint-order: stroke; stroke: #fff; stroke-opacity: 0.85; stroke-width: 3; stroke-linejoin: round }
+.label tspan { font-size: 11px; font-weight: normal }
+.label.short, .label.short tspan { fill: #b3170a; font-weight: bold }
+.scale { fill: none; stroke: #1c2733 }
 </style>

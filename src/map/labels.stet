@@ -1,0 +1,76 @@
+// Each substation's name, with its shortfall if it has one, and otherwise its outdoor temperature.
+import markup
+import /src/network { Network }
+import /src/trial { Trial }
+import /src/weather { Place }
+import ./frame { Area, Frame, Pixel, map_area, px }
+
+pub data Label { substation: Size, area: Area }
+
+// An SVG can't measure its text, so these are estimates.
+const char_width = 7.0
+const shortest_label = 12  // in characters, for the second line
+const label_height = 28.0
+const marker_reach = 11.0
+
+fn marker_area(at: Pixel) -> Area {
+  size = 2.0 * marker_reach
+  Area { left: at.x - marker_reach, top: at.y - marker_reach, width: size, height: size }
+}
+
+// Above, below, right of and left of the marker. The side away from the plant comes first, since
+// the pipe isn't there.
+fn choices(at: Pixel, plant: Pixel, width: F64) -> [Area; 4] {
+  centered = Area {
+    left: at.x - width / 2.0,
+    top: at.y - label_height / 2.0,
+    width,
+    height: label_height,
+  }
+
+  gap = marker_reach + 1.0
+  above = Area { ..centered, top: at.y - gap - label_height }
+  below = Area { ..centered, top: at.y + gap }
+  right = Area { ..centered, left: at.x + gap }
+  left = Area { ..centered, left: at.x - gap - width }
+  if at.y <= plant.y { [above, right, left, below] } else { [below, right, left, above] }
+}
+
+// A label keeps its place in every hour. One that has no room is left out, and the marker's tooltip
+// still has the name.
+pub fn arrange(network: Network, frame: Frame) -> List<Label> {
+  plant = frame.pixel_of(Place { east: 0.0, north: 0.0 })
+  spots = network.substations.map(substation => frame.pixel_of(network.place_of(substation)))
+  var taken = (spots + [plant]).map(at => marker_area(at)), labels = List<Label>()
+  for index, substation in network.substations {
+    width = char_width * F64(max(substation.name.char_count(), shortest_label))
+    for area in choices(spots[index], plant, width) {
+      if not map_area.holds(area) or taken.any(other => other.overlaps(area)) { continue }
+      taken.push(area)
+      labels.push(Label { substation: index, area })
+      break
+    }
+  }
+
+  labels
+}
+
+pub fn draw(trial: Trial, labels: [Label], hour: Size) -> Html {
+  Html.join(labels.map(label => draw_label(trial, label, hour)))
+}
+
+fn draw_label(trial: Trial, label: Label, hour: Size) -> Html {
+  substation = trial.network.substations[label.substation]
+  reading = trial.reading(label.substation, hour)
+  (class, detail) = if reading.is_underheated() {
+    ("label short", "{reading.shortfall()} °C short")
+  } else {
+    ("label", "{trial.weather.outdoor(trial.network.place_of(substation), hour)} °C out")
+  }
+
+  x = px(label.area.left + label.area.width / 2.0)
+  """
+    <text class="{class}" x="{x}" y="{px(label.area.top + 11.0)}">{substation.name}<tspan x="{x}" dy="13">{detail}</tspan></text>
+
+    """
+}
