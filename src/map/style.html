@@ -13,4 +13,9 @@ text { font: 12px sans-serif; fill: #1c2733 }
 .label tspan { font-size: 11px; font-weight: normal }
 .label.short, .label.short tspan { fill: #b3170a; font-weight: bold }
 .scale { fill: none; stroke: #1c2733 }
+.grid { stroke: #ccd4dd }
+.limit { stroke: #8793a1; stroke-dasharray: 4 3 }
+.now { fill: #ffcf4a }
+.need { fill: none; stroke: #e0621b; stroke-width: 1.5 }
+.setting { fill: none; stroke: #1c2733; stroke-width: 1.8 }
 </style>

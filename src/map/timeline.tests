@@ -1,0 +1,24 @@
+import /src/samples { village }
+
+test "the chart holds the plant's limits and the highest need of each hour" (seed: u64) {
+  trial = Trial(village(), 2, seed)
+  timeline = Timeline.of(trial)
+  expect timeline.highest_needs == trial.loads[1].needs
+  for temperature in timeline.highest_needs + [70, 100] {
+    expect chart_area.top < timeline.y_of(temperature) < chart_area.bottom()
+  }
+}
+
+test "each temperature is held for one hour's width" {
+  timeline = Timeline { highest_needs: [], low: 0.0, high: 110.0 }
+  expect timeline.steps([10, 100], 5.0) == "M104 816V816H109V726H114"
+}
+
+test "a long trial shows the five days that the hour is in" {
+  trial = Trial(village(), 7, 1)
+  (hour, shown) = each((0, "12345"), (119, "12345"), (120, "67"), (167, "67"))
+  svg = Timeline.of(trial).draw(trial, hour)
+  for day in 0..=9 {
+    expect svg.text().contains(">day {day}<") == shown.contains("{day}")
+  }
+}
