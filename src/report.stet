@@ -12,6 +12,10 @@ data Tally {
 }
 
 fn tally_of(trial: Trial, substation: Size) -> Tally {
+  require substation < trial.loads.size
+  claim result.hours_short
+    == range_list(0, trial.hours).count(hour => trial.runs_short(substation, hour))
+
   var tally = Tally {}
   for hour in 0..trial.hours {
     reading = trial.reading(substation, hour)

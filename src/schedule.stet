@@ -13,6 +13,11 @@ pub fn Schedule.setting_at(self, minute: Int) -> Celsius {
   @settings[@lead_hours + minute.floor_div(60)]
 }
 
+// The plant's setting one delay before this minute.
+pub spec fn Schedule.sent_for(self, load: Load, minute: Int) -> Celsius {
+  @settings[(@lead_hours * 60 + minute - load.delay) / 60]
+}
+
 pub spec fn stays_in_range(settings: [Celsius], plant: Plant) -> Bool {
   every at in 0..settings.size { plant.floor_c <= settings[at] <= plant.ceiling_c }
 }

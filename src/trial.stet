@@ -1,7 +1,7 @@
 // One trial: a network, its invented weather, the plant's schedule, and what each substation gets.
 import ./curve
 import ./network { Network, Substation }
-import ./schedule { Load, Schedule, plan }
+import ./schedule { Load, Schedule, obeys_ramp, plan, serves, stays_in_range }
 import ./units { Celsius, Degrees }
 import ./weather { Place, Weather }
 
@@ -14,6 +14,15 @@ pub type Trial {
   pub readonly loads: List<Load>,  // one for each substation, in the network's order
   pub readonly schedule: Schedule,
 }
+  claim @loads.size == @network.substations.size
+  claim every at in 0..@loads.size {
+    @loads[at].delay == @network.substations[at].delay() and @loads[at].needs.size == @hours
+  }
+  claim stays_in_range(@schedule.settings, @network.plant)
+  claim obeys_ramp(@schedule.settings, @network.plant.ramp_c_per_hour)
+  claim every load in @loads {
+    serves(@schedule.settings, @schedule.lead_hours, load, @network.plant.ceiling_c)
+  }
 
 // One substation's hour. `received` is the coolest water that arrived during it.
 pub data Reading { need: Celsius, received: Celsius }
@@ -42,12 +51,40 @@ fn load_of(substation: Substation, place: Place, weather: Weather, hours: Size) 
   Load { delay: substation.delay(), needs }
 }
 
+// In some minute of this hour, the plant's setting one delay earlier is below the need.
+pub spec fn Trial.runs_short(self, substation: Int, hour: Int) -> Bool {
+  require 0 <= substation < @loads.size and 0 <= hour < @hours
+
+  load = @loads[substation]
+  any minute in hour * 60..hour * 60 + 60 { @schedule.sent_for(load, minute) < load.needs[hour] }
+}
+
 pub fn Trial.reading(self, substation: Size, hour: Size) -> Reading {
+  require substation < @loads.size and hour < @hours
+  claim result.need == @loads[substation].needs[hour]
+  claim result.is_underheated() == @runs_short(substation, hour)
+
+  // Nobody goes without heat that the plant could have sent.
+  claim result.received >= min(result.need, @network.plant.ceiling_c)
+  claim result.received <= @network.plant.ceiling_c
+
   read_hour(@schedule, @loads[substation], hour)
 }
 
 // The setting changes only once an hour, so the first and last minutes see all that arrives.
 fn read_hour(schedule: Schedule, load: Load, hour: Size) -> Reading {
+  require load.delay <= schedule.lead_hours * 60
+  require hour < load.needs.size and schedule.settings.size == schedule.lead_hours + load.needs.size
+
+  // This holds for any schedule, and not just for a planned one.
+  claim result.need == load.needs[hour]
+  claim every minute in hour * 60..hour * 60 + 60 {
+    result.received <= schedule.sent_for(load, minute)
+  }
+
+  claim result.received == schedule.sent_for(load, hour * 60)
+    or result.received == schedule.sent_for(load, hour * 60 + 59)
+
   sent = hour * 60 - load.delay
   received = min(schedule.setting_at(sent), schedule.setting_at(sent + 59))
   Reading { need: load.needs[hour], received }

@@ -1,14 +1,17 @@
 // The plant, its pipes and the substations.
 import markup
-import /src/trial { Reading, Trial }
+import /src/trial { Trial }
 import /src/weather { Place }
 import ./frame { Frame, Pixel, px }
 
 // The two differ in shape as well as color, so that they can be told apart in print.
 pub type Marker = supplied | underheated
 
-pub fn marker_for(reading: Reading) -> Marker {
-  if reading.is_underheated() { :underheated } else { :supplied }
+fn marker_for(trial: Trial, substation: Size, hour: Size) -> Marker {
+  require substation < trial.loads.size and hour < trial.hours
+  claim (result is :underheated) == trial.runs_short(substation, hour)
+
+  if trial.reading(substation, hour).is_underheated() { :underheated } else { :supplied }
 }
 
 pub fn Marker.outline(self, at: Pixel) -> Text {
@@ -26,7 +29,7 @@ pub fn draw(trial: Trial, frame: Frame, hour: Size) -> Html {
     pipes.add("M{px(plant.x)} {px(plant.y)}L{px(at.x)} {px(at.y)}")
 
     reading = trial.reading(index, hour)
-    marker = marker_for(reading)
+    marker = marker_for(trial, index, hour)
     tooltip = "{substation.name}: needs {reading.need} °C, receives {reading.received} °C"
     edit layer = if marker is :underheated { underheated } else { supplied }
     layer.push(
