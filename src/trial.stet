@@ -33,7 +33,7 @@ pub fn Reading.shortfall(self) -> Degrees {
   if @is_underheated() { @need - @received } else { 0 }
 }
 
-pub fn Trial.new(take network: Network, days: Days, seed: u64) -> Trial {
+pub fn Trial.new(take network: Network, days: Days, seed: u64) -> Trial uses nothing {
   weather = Weather(network.climate, seed)
   hours = days * 24
   loads = network.substations.map(substation => {

@@ -14,12 +14,12 @@ const color_key_area = Area { left: 504.0, top: 644.0, width: 280.0, height: 12.
 // What's the same in every hour's map.
 pub type Layout { frame: Frame, labels: List<Label>, timeline: Timeline }
 
-pub fn Layout.of(trial: Trial) -> Layout {
+pub fn Layout.of(trial: Trial) -> Layout uses nothing {
   frame = Frame.around(trial.network)
   Layout { frame, labels: arrange(trial.network, frame), timeline: Timeline.of(trial) }
 }
 
-pub fn draw(trial: Trial, layout: Layout, hour: Size) -> Text {
+pub fn draw(trial: Trial, layout: Layout, hour: Size) -> Text uses nothing {
   total = trial.network.substations.size
   var short = 0
   for index in 0..total {
