@@ -37,9 +37,12 @@ pub fn draw(trial: Trial, frame: Frame, hour: Size) -> Html {
     )
   }
 
+  // Many pipes would hide the weather.
+  pipe_opacity = (8.0 / F64(trial.loads.size)).clamp(0.05, 0.35)
+
   // Shortfalls come last, so that nothing hides one.
   """
-    <path class="pipe" d="{pipes}"/>
+    <path class="pipe" stroke-opacity="{pipe_opacity.to_fixed(2)}" d="{pipes}"/>
     <rect class="plant" x="{px(plant.x - 8.0)}" y="{px(plant.y - 8.0)}" width="16" height="16"/>
     {supplied}{underheated}
     """

@@ -38,3 +38,15 @@ test "a name can't break the SVG" {
     and not svg.contains("<b>")
     and not svg.contains("\u{1}")
 }
+
+test "the heading names the underheated, worst first" {
+  var network = village()
+  network.plant.ceiling_c = 70
+  expect page_of(Trial(network, 1, 7), 23).contains(">Short of heat: Farm, Mill<")
+  expect not page_of(Trial(village(), 1, 7), 0).contains("Short of heat")
+}
+
+test "names that don't fit in the heading are counted" {
+  expect roll_call(["a".repeat(50), "b".repeat(50), "c"])
+    == "Short of heat: {"a".repeat(50)} and 2 more"
+}

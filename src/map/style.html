@@ -2,10 +2,11 @@
 text { font: 12px sans-serif; fill: #1c2733 }
 .title { font-size: 22px; font-weight: bold }
 .note { fill: #566372 }
+.roll { fill: #b3170a }
 .middle { text-anchor: middle }
 .end { text-anchor: end }
 .band { fill-rule: evenodd; stroke: #fff; stroke-opacity: 0.6; stroke-width: 0.8 }
-.pipe { stroke: #1c2733; stroke-opacity: 0.35; stroke-width: 1.2 }
+.pipe { stroke: #1c2733; stroke-width: 1.2 }
 .plant { fill: #1c2733; stroke: #fff; stroke-width: 1.5 }
 .supplied, .supplied-key { fill: #fff; stroke: #1c2733; stroke-width: 1.5 }
 .underheated, .underheated-key { fill: #d92b1c; stroke: #fff; stroke-width: 1.5; stroke-linejoin: round }

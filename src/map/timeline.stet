@@ -63,7 +63,7 @@ pub fn Timeline.draw(self, trial: Trial, hour: Size) -> Html {
     <rect class="now" x="{px(left + F64(hour - first) * hour_width)}" y="{top}" width="{px(hour_width)}" height="{height}"/>
     <path class="limit" d="M{left} {floor_y}h{width}M{left} {ceiling_y}h{width}"/>
     <text class="note end" x="{left - 6.0}" y="{px(ceiling_y - 1.0)}">ceiling {plant.ceiling_c.text().without_trailing_zeros()}</text>
-    <text class="note end" x="{left - 6.0}" y="{px(floor_y + 9.0)}">floor {plant.floor_c.text().without_trailing_zeros()}</text>
+    <text class="note end" x="{left - 6.0}" y="{px(floor_y + 11.0)}">floor {plant.floor_c.text().without_trailing_zeros()}</text>
     <path class="need" d="{@steps(@highest_needs[first..first + count], hour_width)}"/>
     <path class="setting" d="{@steps(settings, hour_width)}"/>
 
