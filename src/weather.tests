@@ -25,11 +25,19 @@ test "any weather stays within its climate" (
   expect climate.coldest() <= outdoor <= climate.warmest()
 }
 
-test "no hour is more than 3 degrees from the last" (seed: u64, east: i16, north: i16) {
-  weather = Weather(Climate {}, seed)
+// A snap falls by at most 18 * 1.5 / 14 degrees an hour, and the day by 2.5 * tau / 24. The
+// steepest patch in 8 million samples changed by 1.21. All three can come at once.
+test "each hour is close to the last" (seed: u64, east: i16, north: i16) {
+  (climate, limit) = each(
+    (Climate { daily_swing_c: 0, local_spread_c: 0 }, 1.95),
+    (Climate { snap_depth_c: 0, local_spread_c: 0 }, 0.67),
+    (Climate { snap_depth_c: 0, daily_swing_c: 0 }, 1.3),
+    (Climate {}, 3.9),
+  )
+  weather = Weather(climate, seed)
   place = place_at(east, north)
   for hour in 0..400 {
-    expect (weather.outdoor(place, hour + 1) - weather.outdoor(place, hour)).abs() <= 3
+    expect F64((weather.outdoor(place, hour + 1) - weather.outdoor(place, hour)).abs()) <= limit
   }
 }
 
