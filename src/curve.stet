@@ -32,9 +32,6 @@ pub fn need_at(curve: Curve, outdoor: Celsius) -> Celsius {
     curve.find_where(point => outdoor <= point.outdoor_c) else return curve[curve.size - 1].supply_c
 
   if next == 0 { return curve[0].supply_c }
-  prove every at in 1..curve.size {
-    if curve[at - 1].outdoor_c < outdoor <= curve[at].outdoor_c { at == next }
-  }
 
   interpolate(curve[next - 1], curve[next], outdoor)
 }

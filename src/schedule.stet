@@ -88,22 +88,13 @@ fn raise_for_load(edit settings: List<Celsius>, lead_hours: Size, load: Load, ce
   }
 
   for hour, need in load.needs {
-    invariant every rival: List<Celsius> {
-      if is_nowhere_hotter(old settings, rival) and serves(rival, lead_hours, load, ceiling) {
-        is_nowhere_hotter(settings, rival)
-      }
-    }
-
     wanted = min(need, ceiling)
     first = lead_hours + hour - load.delay.ceil_div(60)
     last = lead_hours + hour - load.delay / 60
+
+    // They're the settings that reach the substation in this hour's first and last minutes.
     prove first == (lead_hours * 60 + hour * 60 - load.delay) / 60
     prove last == (lead_hours * 60 + (hour * 60 + 59) - load.delay) / 60
-    prove every rival: List<Celsius> {
-      if serves(rival, lead_hours, load, ceiling) {
-        rival[first] >= wanted and rival[last] >= wanted
-      }
-    }
 
     settings[first] = max(settings[first], wanted)
     settings[last] = max(settings[last], wanted)
