@@ -13,3 +13,16 @@
 5. Nobody is left short of heat that the plant could have sent in time.
 6. The table of shortfalls agrees with the maps.
 7. The same inputs and seed give byte-identical maps.
+
+## Other rules
+- A trial starts at midnight. The plant's setting and the outdoor temperature each change at the top of the hour.
+- A substation is underheated in an hour if it's short in any minute of it. The hour's shortfall is its need less the coolest water that arrived.
+- The schedule starts early enough to fill the longest pipe before the trial, at whatever setting suits it. It doesn't plan for the hours after the trial, so its last settings may fall.
+- There's one snap in every five days, and the first begins on day 1. Each reaches 70% to 100% of `snap_depth_c`, and crosses the map at 8 km/h.
+- The weather depends only on the seed, the climate and the position relative to the plant. More days or more substations don't change it.
+- A network needs at least one substation, and names have to differ. An unknown field is refused.
+- A pipe may be shorter than the straight line to the plant. The map draws every pipe straight.
+- The ranges only keep the arithmetic safe: 100,000 days, temperatures within ±1,000 °C, climate values up to 100 °C, positions within ±100,000 km, pipes up to 1,000 km, and speeds from 0.001 to 1,000 m/s.
+- A run replaces the maps in its folder, and leaves other files alone. It refuses a folder with maps that it wouldn't replace, and waits for another run that's using the folder.
+- A run that's stopped leaves only some maps replaced, and prints no table. Running it again completes them.
+- A label that has no room on the map is left out. Each marker has a tooltip with its name, its need and what it received.
