@@ -1,5 +1,4 @@
 // Traces the outlines of the regions where a grid's values reach a level, by marching squares.
-import arrays
 
 // The values go row by row.
 pub data Grid { columns: Size, rows: Size, values: List<F64> } where values.size == columns * rows
@@ -49,7 +48,8 @@ fn Grid.links(self, level: F64) -> Map<Crossing, Crossing> {
         Node { column: column + 1, row: row + 1 },
         Node { column, row: row + 1 },
       ]
-      is_inside = arrays.map(corners, node => @at(node) is some(value) and value >= level)
+      var is_inside = [false; 4]
+      for at, node in corners { is_inside[at] = @at(node) is some(value) and value >= level }
       for side in 0..4 {
         if not is_inside[side] or is_inside[(side + 1) % 4] { continue }
         var back_in = side + 2
