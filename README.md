@@ -50,11 +50,11 @@ For every network and seed:
 - The plant's setting stays between its floor and ceiling, and never moves further from one hour to the next than the ramp limit.
 - A substation gets the underheated marker, and the table counts that hour as short, exactly when in some minute of the hour the plant's setting one delay earlier is below its need.
 - In every minute, each substation receives what it needs, or the ceiling if it needs more. No schedule that does this within the plant's limits is cooler in any hour.
-- The need at a given outdoor temperature is on the substation's curve, rounded up to 0.01 °C.
+- A substation's need in each hour is on its own curve, rounded up to 0.01 °C, at the outdoor temperature of its own place and that hour. Only the climate and the seed choose the weather.
 
 ## What's only tested
 
-- Reading the network file, and looking up each need with the weather where the substation stands.
+- Reading the network file.
 - That the weather is smooth across the map and through time, and has its snaps.
 - Drawing and saving the maps, printing the table, and its columns for degree-hours and the worst hour. test/audit.py checks the saved maps of 300 substations against the rules above and against the table.
 - That the same inputs and seed give byte-identical maps. The compiler also checks that the code that runs a trial and draws a map can't read the clock, the system's random numbers or anything else outside.

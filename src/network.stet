@@ -62,5 +62,9 @@ pub fn Substation.delay(self) -> Delay {
 }
 
 pub fn Network.place_of(self, substation: Substation) -> Place {
+  // The weather is placed relative to the plant, with x running east and y north.
+  claim identical(result.east, F64(substation.x_m - @plant.x_m))
+  claim identical(result.north, F64(substation.y_m - @plant.y_m))
+
   Place { east: F64(substation.x_m - @plant.x_m), north: F64(substation.y_m - @plant.y_m) }
 }

@@ -18,6 +18,15 @@ pub type Trial {
   claim every at in 0..@loads.size {
     @loads[at].delay == @network.substations[at].delay() and @loads[at].needs.size == @hours
   }
+
+  // Each need is the substation's own curve, at the outdoor temperature of its own place and hour.
+  claim every at, substation in @network.substations {
+    every hour in 0..@hours {
+      @loads[at].needs[hour]
+        == curve.need_at(substation.needs, @weather.outdoor(@network.place_of(substation), hour))
+    }
+  }
+
   claim stays_in_range(@schedule.settings, @network.plant)
   claim obeys_ramp(@schedule.settings, @network.plant.ramp_c_per_hour)
   claim every load in @loads {
@@ -34,6 +43,10 @@ pub fn Reading.shortfall(self) -> Degrees {
 }
 
 pub fn Trial.new(take network: Network, days: Days, seed: u64) -> Trial uses nothing {
+  // It's the trial that was asked for, and only the climate and the seed choose its weather.
+  claim result.network == old network and result.hours == days * 24
+  claim identical(result.weather, Weather(result.network.climate, seed))
+
   weather = Weather(network.climate, seed)
   hours = days * 24
   loads = network.substations.map(substation => {

@@ -47,6 +47,12 @@ test "moving the whole network doesn't change the trial" {
   expect Trial(moved, 2, 1).loads == Trial(village(), 2, 1).loads
 }
 
+test "more days or more substations don't change a substation's needs" (seed: u64) {
+  var farm_alone = village()
+  farm_alone.substations.remove(0)
+  expect Trial(farm_alone, 1, seed).loads[0].needs == Trial(village(), 6, seed).loads[1].needs[..24]
+}
+
 test "hours are labeled from day 1" {
   expect hour_label(0) == "day 1 00:00" and hour_label(47) == "day 2 23:00"
 }

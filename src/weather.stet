@@ -40,6 +40,8 @@ const front_meters_per_hour = 8000.0
 const patch_life_hours = 24.0
 
 pub fn Weather.new(climate: Climate, seed: u64) -> Weather {
+  claim result.climate == climate and result.seed == seed
+
   var rng = random.new(seed)
   patches = perlin.Noise {
     grid_spacing: F64(climate.patch_m),
