@@ -49,7 +49,7 @@ For every network and seed:
 - A delay is the pipe length divided by the flow speed, rounded up to whole minutes.
 - The plant's setting stays between its floor and ceiling, and never moves further from one hour to the next than the ramp limit.
 - A substation gets the underheated marker, and the table counts that hour as short, exactly when in some minute of the hour the plant's setting one delay earlier is below its need.
-- In every minute, each substation receives what it needs, or the ceiling if it needs more. No schedule that does this within the plant's limits is cooler in any hour.
+- In every minute, each substation receives what it needs, or the ceiling if it needs more. The trial's schedule, which the maps and the table are made from, starts no earlier than the longest pipe needs, and no schedule for those hours that does this within the plant's limits is cooler in any of them.
 - A substation's need in each hour is on its own curve, rounded up to 0.01 °C, at the outdoor temperature of its own place and that hour. Only the climate and the seed choose the weather.
 
 ## What's only tested

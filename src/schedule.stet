@@ -40,6 +40,24 @@ spec fn is_nowhere_hotter(settings: [Celsius], other: [Celsius]) -> Bool {
   settings.size == other.size and every at in 0..settings.size { settings[at] <= other[at] }
 }
 
+// No schedule for the same hours that keeps the plant's limits and serves every load is cooler in
+// any hour.
+pub spec fn Schedule.is_coolest(self, plant: Plant, loads: [Load]) -> Bool {
+  every rival: List<Celsius> {
+    if rival.size == @settings.size
+        and stays_in_range(rival, plant)
+        and obeys_ramp(rival, plant.ramp_c_per_hour)
+        and every load in loads { serves(rival, @lead_hours, load, plant.ceiling_c) } {
+      is_nowhere_hotter(@settings, rival)
+    }
+  }
+}
+
+// If it started an hour later, some pipe wouldn't be full when the trial begins.
+pub spec fn Schedule.starts_just_in_time(self, loads: [Load]) -> Bool {
+  @lead_hours == 0 or any load in loads { load.delay > (@lead_hours - 1) * 60 }
+}
+
 // Returns the coolest schedule that meets every need, or runs at the ceiling for one that's above
 // it.
 pub fn plan(plant: Plant, loads: [Load], hours: Size) -> Schedule {
@@ -51,15 +69,8 @@ pub fn plan(plant: Plant, loads: [Load], hours: Size) -> Schedule {
     serves(result.settings, result.lead_hours, load, plant.ceiling_c)
   }
 
-  // No other schedule that does all that is cooler in any hour.
-  claim every rival: List<Celsius> {
-    if rival.size == result.settings.size
-        and stays_in_range(rival, plant)
-        and obeys_ramp(rival, plant.ramp_c_per_hour)
-        and every load in loads { serves(rival, result.lead_hours, load, plant.ceiling_c) } {
-      is_nowhere_hotter(result.settings, rival)
-    }
-  }
+  claim result.is_coolest(plant, loads)
+  claim result.starts_just_in_time(loads)
 
   var lead_hours: Size = 0
   for load in loads { lead_hours = max(lead_hours, load.delay.ceil_div(60)) }

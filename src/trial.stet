@@ -32,6 +32,8 @@ pub type Trial {
   claim every load in @loads {
     serves(@schedule.settings, @schedule.lead_hours, load, @network.plant.ceiling_c)
   }
+  claim @schedule.is_coolest(@network.plant, @loads)
+  claim @schedule.starts_just_in_time(@loads)
 
 // One substation's hour. `received` is the coolest water that arrived during it.
 pub data Reading { need: Celsius, received: Celsius }
