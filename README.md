@@ -49,6 +49,7 @@ For every network and seed:
 - A delay is the pipe length divided by the flow speed, rounded up to whole minutes.
 - The plant's setting stays between its floor and ceiling, and never moves further from one hour to the next than the ramp limit.
 - A substation gets the underheated marker, and the table counts that hour as short, exactly when in some minute of the hour the plant's setting one delay earlier is below its need.
+- An hour's shortfall is the need less the coolest water that arrived in it, or 0. Degree-hours is the sum of a substation's shortfalls, the worst is the largest of them, and the worst hour is the first that has it.
 - In every minute, each substation receives what it needs, or the ceiling if it needs more. The trial's schedule, which the maps and the table are made from, starts no earlier than the longest pipe needs, and no schedule for those hours that does this within the plant's limits is cooler in any of them.
 - A substation's need in each hour is on its own curve, rounded up to 0.01 °C, at the outdoor temperature of its own place and that hour. Only the climate and the seed choose the weather.
 
@@ -56,7 +57,7 @@ For every network and seed:
 
 - Reading the network file.
 - That the weather is smooth across the map and through time, and has its snaps.
-- Drawing and saving the maps, printing the table, and its columns for degree-hours and the worst hour. test/audit.py checks the saved maps of 300 substations against the rules above and against the table.
+- Drawing and saving the maps, and printing the table. test/audit.py checks the saved maps of 300 substations against the rules above and against the table.
 - That the same inputs and seed give byte-identical maps. The compiler also checks that the code that runs a trial and draws a map can't read the clock, the system's random numbers or anything else outside.
 
 The ranges of the numbers in the file are checked as it's read.

@@ -11,10 +11,35 @@ data Tally {
   worst_hour: Size = 0,  // the earliest, if there's a tie
 }
 
+spec fn shortfall_in(trial: Trial, substation: Int, hour: Int) -> Degrees {
+  require 0 <= substation < trial.loads.size and 0 <= hour < trial.hours
+
+  trial.reading(substation, hour).shortfall()
+}
+
 fn tally_of(trial: Trial, substation: Size) -> Tally {
   require substation < trial.loads.size
   claim result.hours_short
     == range_list(0, trial.hours).count(hour => trial.runs_short(substation, hour))
+  claim result.degree_hours.units
+    == range_list(0, trial.hours).sum(hour => shortfall_in(trial, substation, hour).units)
+
+  // No hour is worse than the worst, and no earlier one is as bad.
+  claim every hour in 0..trial.hours { shortfall_in(trial, substation, hour) <= result.worst }
+  claim if result.hours_short > 0 {
+    result.worst_hour < trial.hours
+      and shortfall_in(trial, substation, result.worst_hour) == result.worst
+      and every hour in 0..result.worst_hour {
+        shortfall_in(trial, substation, hour) < result.worst
+      }
+  }
+
+  // The columns can't contradict each other, so a shortfall never hides behind a zero.
+  claim (result.hours_short == 0) == (result.worst == 0)
+  claim 0
+    <= result.worst.units
+    <= result.degree_hours.units
+    <= result.worst.units * result.hours_short
 
   var tally = Tally {}
   for hour in 0..trial.hours {

@@ -1,6 +1,6 @@
 import ./network { Network }
-import ./samples { village }
-import ./weather { Climate }
+import ./samples { Sketch, network_of, village }
+import ./weather { Climate, Place, Weather }
 
 // The same weather everywhere and every day: 2 degrees below the mean at 03:00, and 2 above it at
 // 15:00.
@@ -22,6 +22,36 @@ test "the table adds up each substation's shortfalls" {
     "Mill                 10            0          0.00        0.00  -",
     "Farm                150           10          5.34        0.75  day 1 03:00",
   ]
+}
+
+// In hundredths of a degree. Only a need above the ceiling goes unmet, so this has no schedule.
+fn model_shortfalls(sketch: Sketch, seed: u64) -> List<Int> {
+  weather = Weather(Climate {}, seed)
+  place = Place { east: F64(sketch.x_m) - 700.0, north: F64(sketch.y_m) + 1900.0 }
+  List.filled_by(48, hour => {
+    below_warm_end = 1000 - weather.outdoor(place, hour).units.clamp(sketch.cold_end * 100, 1000)
+    need = 6500 + (below_warm_end * (sketch.cold_supply - 65)).ceil_div(10 - sketch.cold_end)
+    max(need - 10_000, 0)
+  })
+}
+
+test "each printed row matches a plain model" (sketches: [Sketch; 3], seed: u64) {
+  rows = shortfall_table(Trial(network_of(sketches), 2, seed)).lines()
+  expect rows.size == 4
+  for at, sketch in sketches {
+    shortfalls = model_shortfalls(sketch, seed)
+    worst = shortfalls.max() else panic("a trial has hours")
+    hour = shortfalls.find(worst) else panic("it's one of them")
+    expect rows[at + 1].words().list().join(" ")
+      == [
+        "S{at}",
+        "{Int(sketch.pipe_m).ceil_div(60)}",
+        "{shortfalls.count(shortfall => shortfall > 0)}",
+        "{Degrees.units(shortfalls.sum())}",
+        "{Degrees.units(worst)}",
+        if worst == 0 { "-" } else { "day {hour / 24 + 1} {(hour % 24).zero_pad(2)}:00" },
+      ].join(" ")
+  }
 }
 
 test "there's a warning only if the weather went past a curve's cold end" {

@@ -1,6 +1,8 @@
 // A small network for the other tests. Mill never needs more than the plant's ceiling, and Farm
 // does below -11.54 degrees.
-import ./network { Network }
+import ./network { Network, Plant, Substation }
+import ./curve { Point }
+import ./units { Degrees, Meters }
 
 pub const village_json = `
   {
@@ -15,3 +17,30 @@ pub const village_json = `
   `
 
 pub fn village() -> Network { network.parse(village_json) }
+
+type Supply = Int where 60 <= it <= 130
+type ColdEnd = Int where -30 <= it <= -5
+
+// A substation in a few small numbers, for a test to generate. A mild cold end makes hours tie.
+pub data Sketch { x_m: i16, y_m: i16, pipe_m: u16, cold_end: ColdEnd, cold_supply: Supply }
+
+// Its plant isn't at the origin, and has a floor of 70 and a ceiling of 100. Water flows at 1 m/s.
+pub fn network_of(sketches: [Sketch]) -> Network {
+  substations = List.filled_by(sketches.size, at => {
+    sketch = sketches[at]
+    Substation {
+      name: "S{at}",
+      x_m: Meters(sketch.x_m),
+      y_m: Meters(sketch.y_m),
+      pipe_m: Meters(sketch.pipe_m),
+      flow_m_per_s: 1,
+      needs: [
+        Point { outdoor_c: Degrees(sketch.cold_end), supply_c: Degrees(sketch.cold_supply) },
+        Point { outdoor_c: 10, supply_c: 65 },
+      ],
+    }
+  })
+
+  plant = Plant { x_m: 700, y_m: -1900, floor_c: 70, ceiling_c: 100, ramp_c_per_hour: 2 }
+  Network { plant, substations }
+}

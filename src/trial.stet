@@ -41,6 +41,8 @@ pub data Reading { need: Celsius, received: Celsius }
 pub fn Reading.is_underheated(self) -> Bool { @received < @need }
 
 pub fn Reading.shortfall(self) -> Degrees {
+  claim result == max(@need - @received, 0)
+
   if @is_underheated() { @need - @received } else { 0 }
 }
 
@@ -74,10 +76,28 @@ pub spec fn Trial.runs_short(self, substation: Int, hour: Int) -> Bool {
   any minute in hour * 60..hour * 60 + 60 { @schedule.sent_for(load, minute) < load.needs[hour] }
 }
 
+// In hundredths of a degree, how far the water is below the need in one minute of the trial. It's
+// negative if the water is hotter.
+pub spec fn Trial.gap_at(self, substation: Int, minute: Int) -> Int {
+  require 0 <= substation < @loads.size and 0 <= minute < @hours * 60
+
+  load = @loads[substation]
+  load.needs[minute / 60].units - @schedule.sent_for(load, minute).units
+}
+
 pub fn Trial.reading(self, substation: Size, hour: Size) -> Reading {
   require substation < @loads.size and hour < @hours
   claim result.need == @loads[substation].needs[hour]
   claim result.is_underheated() == @runs_short(substation, hour)
+
+  // The reading is of the hour's worst minute.
+  claim every minute in hour * 60..hour * 60 + 60 {
+    @gap_at(substation, minute) <= result.need.units - result.received.units
+  }
+
+  claim any minute in hour * 60..hour * 60 + 60 {
+    @gap_at(substation, minute) == result.need.units - result.received.units
+  }
 
   // Nobody goes without heat that the plant could have sent.
   claim result.received >= min(result.need, @network.plant.ceiling_c)
