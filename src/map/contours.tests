@@ -1,20 +1,7 @@
+import ./even_odd { encloses }
+
 fn square(values: List<F64>) -> Grid {
   Grid { columns: values.size.isqrt(), rows: values.size.isqrt(), values }
-}
-
-// The even-odd rule: a ray from a spot that's inside crosses an odd number of edges.
-fn encloses(loops: [List<Spot>], spot: Spot) -> Bool {
-  var is_inside = false
-  for outline in loops {
-    for at, a in outline {
-      b = outline[(at + 1) % outline.size]
-      if (a.row > spot.row) == (b.row > spot.row) { continue }
-      column = a.column + (spot.row - a.row) / (b.row - a.row) * (b.column - a.column)
-      if column > spot.column { is_inside = not is_inside }
-    }
-  }
-
-  is_inside
 }
 
 test "a peak is outlined where the slope reaches the level" {

@@ -1,4 +1,6 @@
 import /src/samples { village }
+import /src/weather { Place }
+import ./even_odd { encloses }
 
 test "the grid covers the map" {
   expect pixel_of(Spot { column: F64(columns - 1), row: F64(rows - 1) })
@@ -23,4 +25,77 @@ test "the coldest and the warmest hour both have their own color" {
   (hour, band) = each((3, 0), (15, 9))
   svg = draw(Weather(swinging, 1), Frame.around(village()), hour)
   expect svg.text().count("<path") == 1 and svg.text().contains("{Bands.of(swinging).color(band)}")
+}
+
+// A band as it's read back from the SVG. Its outlines are in pixels.
+data Layer { fill: Text, outlines: List<List<Spot>> }
+
+fn attribute(element: Str, name: Str) -> Str {
+  (_, some(rest)) = element.cut_text(" {name}=\"") else panic("a band has this attribute")
+  rest.cut('"').0
+}
+
+fn layers_of(svg: Html) -> List<Layer> {
+  svg.text().lines().map(line => {
+    outlines = attribute(line, "d").split('z').filter(part => not part.is_empty()).map(part => {
+      numbers = part.trim_prefix("M").words().map(word => word.to_float() else panic("a number"))
+      List.filled_by(numbers.size / 2, at => Spot {
+        column: numbers[2 * at],
+        row: numbers[2 * at + 1],
+      })
+    })
+
+    Layer { fill: attribute(line, "fill"), outlines }
+  })
+}
+
+// The band whose color a reader sees here, which is the last to be painted.
+fn band_seen(layers: [Layer], bands: Bands, at: Pixel) -> Int {
+  spot = Spot { column: at.x, row: at.y }
+  top = layers.last_where(layer => encloses(layer.outlines, spot)) else panic("no pixel is bare")
+  (List.filled_by(bands.count, band => "{bands.color(band)}").find(top.fill))
+    else panic("a band's color")
+}
+
+// These cover the village's map, and fall between the nodes of its grid.
+fn probes() -> List<Place> {
+  List.filled_by(20 * 15, at => {
+    Place { east: -3100.0 + 263.0 * F64(at % 20), north: -350.0 + 263.0 * F64(at / 20) }
+  })
+}
+
+const patchy = Climate { local_spread_c: 8, patch_m: 6000 }
+
+// An outline is straight from one side of a cell to the next, so it's a little off the true level.
+const blur = 0.1
+
+test "each place is painted in the color of its own temperature" (seed: u64, hour: u16) {
+  weather = Weather(patchy, seed)
+  frame = Frame.around(village())
+  bands = Bands.of(patchy)
+  layers = layers_of(draw(weather, frame, hour))
+  for place in probes() {
+    band = band_seen(layers, bands, frame.pixel_of(place))
+    outdoor = F64(weather.outdoor(place, hour))
+    expect F64(bands.level(band)) - blur <= outdoor <= F64(bands.level(band + 1)) + blur
+  }
+}
+
+test "a cold patch shows in a colder color than a warm one" {
+  weather = Weather(patchy, 7)
+  frame = Frame.around(village())
+  layers = layers_of(draw(weather, frame, 23))
+  seen = probes()
+    .sorted_by(place => weather.outdoor(place, 23))
+    .map(place => { band_seen(layers, Bands.of(patchy), frame.pixel_of(place)) })
+
+  expect seen[0] == seen.min() and seen[seen.size - 1] == seen.max()
+  expect Set.of(seen).size >= 4
+}
+
+test "no two bands share a color" {
+  for count in 1..=most_bands {
+    bands = Bands { coldest: 0, step: 1, count }
+    expect Set.of(List.filled_by(count, band => "{bands.color(band)}")).size == count
+  }
 }
