@@ -1,5 +1,8 @@
 #!/usr/bin/env python3
-"""Runs the built program on a large network, and checks the spec's rules on the files it saves."""
+"""Runs the built program, and checks the spec's rules on the files that it saves.
+
+It knows only the network that it gave, and what a reader can see on the maps and in the table.
+"""
 import filecmp
 import json
 import math
@@ -7,76 +10,128 @@ import os
 import random
 import re
 import subprocess
+from collections import namedtuple
 from decimal import Decimal
 from fractions import Fraction
 from xml.etree import ElementTree
 
 SVG = "{http://www.w3.org/2000/svg}"
-DAYS, FLOOR, CEILING, RAMP = 10, 75, 105, Decimal("0.75")
+FLOOR, CEILING, RAMP = 75, 105, Decimal("0.75")
+PLANT = {"x_m": 1500, "y_m": -700, "floor_c": FLOOR, "ceiling_c": CEILING, "ramp_c_per_hour": float(RAMP)}
+
+Marker = namedtuple("Marker", "need received is_marked")
 
 
-def invent_substation(rng, number):
+def invent_substation(rng, number, reach_east, reach_north):
+    # A need stays level below -15 °C on every third curve, so that its worst hours tie.
+    cold_end = -15 if number % 3 == 2 else -30
     return {
         "name": f"<S&{number}>",
-        "x_m": rng.randint(-9000, 9000),
-        "y_m": rng.randint(-9000, 9000),
+        "x_m": rng.randint(-reach_east, reach_east),
+        "y_m": rng.randint(-reach_north, reach_north),
         "pipe_m": rng.randint(0, 15000),
         "flow_m_per_s": rng.randint(3, 25) / 10,
         "needs": [
-            {"outdoor_c": -30, "supply_c": rng.randint(90, 125)},
+            {"outdoor_c": cold_end, "supply_c": rng.randint(90, 125)},
             {"outdoor_c": 5, "supply_c": rng.randint(55, 70)},
         ],
     }
 
 
-def run(folder):
-    command = [os.environ["PROGRAM"], "network.json", f"--days={DAYS}", "--seed=3", "--out", folder]
+def hour_label(hour):
+    return f"day {hour // 24 + 1} {hour % 24:02}:00"
+
+
+class Map:
+    """One saved SVG file."""
+
+    def __init__(self, path):
+        self.root = ElementTree.parse(path).getroot()
+        self.summary = self.find("text", "note")[0].text
+        self.setting = Decimal(re.search(r"plant set to (\S+)", self.summary)[1])
+        self.markers = {}
+        for shape in self.find("path", "supplied") + self.find("path", "underheated"):
+            tooltip = re.fullmatch(r"(.*): needs (\S+) °C, receives (\S+) °C", shape[0].text)
+            name, need, received = tooltip.groups()
+            assert name not in self.markers
+            is_marked = shape.get("class") == "underheated"
+            self.markers[name] = Marker(Decimal(need), Decimal(received), is_marked)
+
+    def find(self, tag, css_class):
+        return [each for each in self.root.iter(SVG + tag) if each.get("class") == css_class]
+
+
+def check_schedule(maps):
+    settings = [each.setting for each in maps]
+    assert all(FLOOR <= setting <= CEILING for setting in settings)
+    assert max(abs(a - b) for a, b in zip(settings, settings[1:])) == RAMP
+
+
+def check_marks_and_table(maps, substations, table):
+    rows = [line.split(maxsplit=5) for line in table.splitlines()[1:]]
+    assert len(rows) == len(substations)
+    assert any(row[2] == "0" for row in rows) and any(row[2] != "0" for row in rows)
+    ties = 0
+    for substation, row in zip(substations, rows):
+        delay = math.ceil(substation["pipe_m"] / Fraction(str(substation["flow_m_per_s"])) / 60)
+        shortfalls = []
+        for hour, each in enumerate(maps):
+            marker = each.markers[substation["name"]]
+            sent = hour * 60 - delay
+            if sent >= 0:  # No map gives a setting from before the trial.
+                assert marker.received == min(maps[at // 60].setting for at in range(sent, sent + 60))
+            assert marker.is_marked == (marker.received < marker.need) == (marker.need > CEILING)
+            shortfalls.append(marker.need - marker.received if marker.is_marked else 0)
+
+        worst = max(shortfalls)
+        ties += worst > 0 and shortfalls.count(worst) > 1
+        assert row == [
+            substation["name"],
+            str(delay),
+            str(sum(shortfall > 0 for shortfall in shortfalls)),
+            f"{sum(shortfalls):.2f}",
+            f"{worst:.2f}",
+            hour_label(shortfalls.index(worst)) if worst else "-",
+        ], row
+
+    assert ties > 0
+
+
+def check_heading(each, hour):
+    short = [name for name, marker in each.markers.items() if marker.is_marked]
+    assert each.find("text", "title")[0].text == f"Cold snap trial, {hour_label(hour)}"
+    assert each.summary.endswith(f" · {len(short)} of {len(each.markers)} substations underheated")
+
+    roll = each.find("text", "roll")[0].text or ""
+    named = re.findall(r"<S&\d+>", roll)
+    more = re.search(r" and (\d+) more$", roll)
+    short.sort(key=lambda name: each.markers[name].received - each.markers[name].need)
+    assert named == short[: len(named)] and len(named) + (int(more[1]) if more else 0) == len(short)
+
+
+def run(days, folder):
+    command = [os.environ["PROGRAM"], "network.json", f"--days={days}", "--seed=3", "--out", folder]
     return subprocess.run(command, check=True, capture_output=True, encoding="utf-8").stdout
 
 
-def read_map(path):
-    """Returns the plant's setting, and each substation's need, water and mark."""
-    root = ElementTree.parse(path).getroot()
-    setting = re.search(r"plant set to (\S+)", "".join(root.itertext()))[1]
-    markers = {}
-    for shape in root.iter(SVG + "path"):
-        if shape.get("class") in ("supplied", "underheated"):
-            tooltip = re.fullmatch(r"(.*): needs (\S+) °C, receives (\S+) °C", shape[0].text)
-            name, need, received = tooltip.groups()
-            markers[name] = Decimal(need), Decimal(received), shape.get("class") == "underheated"
-    return Decimal(setting), markers
+def audit(folder, count, days, reach_east, reach_north):
+    rng = random.Random(1)
+    substations = [invent_substation(rng, number, reach_east, reach_north) for number in range(count)]
+    with open("network.json", "w") as file:
+        json.dump({"plant": PLANT, "substations": substations}, file)
+
+    table = run(days, folder)
+    names = [f"day-{day:03}-hour-{hour:02}.svg" for day in range(1, days + 1) for hour in range(24)]
+    assert sorted(os.listdir(folder)) == names
+    assert run(days, f"{folder}-again") == table
+    assert filecmp.cmpfiles(folder, f"{folder}-again", names, shallow=False)[0] == names
+
+    maps = [Map(f"{folder}/{name}") for name in names]
+    check_schedule(maps)
+    check_marks_and_table(maps, substations, table)
+    for hour, each in enumerate(maps):
+        check_heading(each, hour)
 
 
-rng = random.Random(1)
-substations = [invent_substation(rng, number) for number in range(300)]
-plant = {"x_m": 0, "y_m": 0, "floor_c": FLOOR, "ceiling_c": CEILING, "ramp_c_per_hour": float(RAMP)}
-with open("network.json", "w") as file:
-    json.dump({"plant": plant, "substations": substations}, file)
-
-table = run("first")
-names = sorted(os.listdir("first"))
-assert len(names) == DAYS * 24
-assert run("second") == table
-assert filecmp.cmpfiles("first", "second", names, shallow=False)[0] == names
-
-settings, markers = zip(*(read_map(f"first/{name}") for name in names))
-assert all(FLOOR <= setting <= CEILING for setting in settings)
-assert max(abs(a - b) for a, b in zip(settings, settings[1:])) == RAMP
-
-rows = [line.split() for line in table.splitlines()[1:]]
-assert len(rows) == len(substations)
-assert any(row[2] == "0" for row in rows) and any(row[2] != "0" for row in rows)
-for substation, row in zip(substations, rows):
-    delay = math.ceil(substation["pipe_m"] / Fraction(str(substation["flow_m_per_s"])) / 60)
-    shortfalls = []
-    for hour, on_map in enumerate(markers):
-        need, received, is_marked = on_map[substation["name"]]
-        sent = hour * 60 - delay
-        if sent >= 0:  # No map gives a setting from before the trial.
-            assert received == min(settings[minute // 60] for minute in range(sent, sent + 60))
-        assert is_marked == (received < need) == (need > CEILING)
-        if is_marked:
-            shortfalls.append(need - received)
-
-    totals = [f"{sum(shortfalls):.2f}", f"{max(shortfalls, default=0):.2f}"]
-    assert row[:5] == [substation["name"], str(delay), str(len(shortfalls)), *totals], row
+audit("city", count=300, days=12, reach_east=9000, reach_north=9000)
+audit("valley", count=9, days=2, reach_east=4000, reach_north=900)
