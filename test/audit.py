@@ -19,7 +19,7 @@ SVG = "{http://www.w3.org/2000/svg}"
 FLOOR, CEILING, RAMP = 75, 105, Decimal("0.75")
 PLANT = {"x_m": 1500, "y_m": -700, "floor_c": FLOOR, "ceiling_c": CEILING, "ramp_c_per_hour": float(RAMP)}
 
-Marker = namedtuple("Marker", "need received is_marked")
+Marker = namedtuple("Marker", "need received is_marked at")
 
 
 def invent_substation(rng, number, reach_east, reach_north):
@@ -42,6 +42,26 @@ def hour_label(hour):
     return f"day {hour // 24 + 1} {hour % 24:02}:00"
 
 
+def numbers(text):
+    return [float(number) for number in re.findall(r"-?\d+(?:\.\d+)?", text)]
+
+
+def points(path):
+    values = numbers(path)
+    return list(zip(values[::2], values[1::2]))
+
+
+def is_near(a, b, pixels):
+    return all(abs(p - q) <= pixels for p, q in zip(a, b, strict=True))
+
+
+def center_of(path, is_marked):
+    """An underheated substation has a triangle, and any other has a circle."""
+    x, y, shape = re.fullmatch(r"M([\d.]+) ([\d.]+)(.*)", path).groups()
+    assert shape == ("l-10-17h20z" if is_marked else "a5 5 0 0 0 10 0a5 5 0 0 0-10 0z")
+    return (float(x), float(y) - 10) if is_marked else (float(x) + 5, float(y))
+
+
 class Map:
     """One saved SVG file."""
 
@@ -55,10 +75,15 @@ class Map:
             name, need, received = tooltip.groups()
             assert name not in self.markers
             is_marked = shape.get("class") == "underheated"
-            self.markers[name] = Marker(Decimal(need), Decimal(received), is_marked)
+            at = center_of(shape.get("d"), is_marked)
+            self.markers[name] = Marker(Decimal(need), Decimal(received), is_marked, at)
 
     def find(self, tag, css_class):
         return [each for each in self.root.iter(SVG + tag) if each.get("class") == css_class]
+
+    def after(self, element):
+        elements = list(self.root)
+        return elements[elements.index(element) + 1]
 
 
 def check_schedule(maps):
@@ -109,6 +134,52 @@ def check_heading(each, hour):
     assert named == short[: len(named)] and len(named) + (int(more[1]) if more else 0) == len(short)
 
 
+def check_places(each, substations):
+    """North is up, and the scale bar gives the one scale of both axes."""
+    square = each.find("rect", "plant")[0]
+    plant = (float(square.get("x")) + 8, float(square.get("y")) + 8)
+    offsets = {one["name"]: (one["x_m"] - PLANT["x_m"], one["y_m"] - PLANT["y_m"]) for one in substations}
+    assert each.markers.keys() == offsets.keys()
+
+    # Coordinates are rounded to 0.1 pixel: the plant's, the farthest marker's and each other's.
+    farthest = max(offsets, key=lambda name: math.hypot(*offsets[name]))
+    scale = math.dist(plant, each.markers[farthest].at) / math.hypot(*offsets[farthest])
+    for name, (east, north) in offsets.items():
+        assert is_near(each.markers[name].at, (plant[0] + east * scale, plant[1] - north * scale), 0.25), name
+
+    pipes = points(each.find("path", "pipe")[0].get("d"))
+    for name, start, end in zip(offsets, pipes[::2], pipes[1::2], strict=True):
+        assert is_near(start, plant, 0.11) and is_near(end, each.markers[name].at, 0.11), name
+
+    bar = each.find("path", "scale")[0]
+    length, unit = each.after(bar).text.split()
+    assert abs(numbers(bar.get("d"))[3] - int(length) * {"m": 1, "km": 1000}[unit] * scale) <= 0.15
+
+
+def need_at(substation, outdoor):
+    (cold, most), (warm, least) = ((point["outdoor_c"], point["supply_c"]) for point in substation["needs"])
+    share = (warm - min(max(Fraction(outdoor), cold), warm)) / Fraction(warm - cold)
+    return Decimal(math.ceil((least + (most - least) * share) * 100)) / 100
+
+
+def check_labels(each, substations):
+    """A label is beside its own marker, and gives its shortfall, or the weather that set its need."""
+    by_name = {one["name"]: one for one in substations}
+    labels = each.find("text", "label") + each.find("text", "label short")
+    assert labels
+    for label in labels:
+        marker = each.markers[label.text]
+        middle = (float(label.get("x")), float(label.get("y")) + 3)
+        across, down = (abs(a - b) for a, b in zip(middle, marker.at))
+        assert is_near((across, down), (0, 26), 0.11) or is_near((across, down), (54, 0), 0.11)
+
+        assert marker.is_marked == (label.get("class") == "label short")
+        if marker.is_marked:
+            assert label[0].text == f"{marker.need - marker.received} °C short"
+        else:
+            assert marker.need == need_at(by_name[label.text], label[0].text.removesuffix(" °C out"))
+
+
 def run(days, folder):
     command = [os.environ["PROGRAM"], "network.json", f"--days={days}", "--seed=3", "--out", folder]
     return subprocess.run(command, check=True, capture_output=True, encoding="utf-8").stdout
@@ -131,6 +202,8 @@ def audit(folder, count, days, reach_east, reach_north):
     check_marks_and_table(maps, substations, table)
     for hour, each in enumerate(maps):
         check_heading(each, hour)
+        check_places(each, substations)
+        check_labels(each, substations)
 
 
 audit("city", count=300, days=12, reach_east=9000, reach_north=9000)
