@@ -77,6 +77,7 @@ class Map:
             is_marked = shape.get("class") == "underheated"
             at = center_of(shape.get("d"), is_marked)
             self.markers[name] = Marker(Decimal(need), Decimal(received), is_marked, at)
+        self.highest_need = max(marker.need for marker in self.markers.values())
 
     def find(self, tag, css_class):
         return [each for each in self.root.iter(SVG + tag) if each.get("class") == css_class]
@@ -180,6 +181,46 @@ def check_labels(each, substations):
             assert marker.need == need_at(by_name[label.text], label[0].text.removesuffix(" °C out"))
 
 
+def check_chart(maps, hour):
+    """Reads the chart by its own day names and limit lines, and compares it with those hours' maps."""
+    each = maps[hour]
+    lines = each.find("path", "grid")
+    days = [int(each.after(line).text.removeprefix("day ")) for line in lines]
+    stretch = hour // 120 * 5
+    assert days == list(range(stretch + 1, min(stretch + 5, len(maps) // 24) + 1))
+
+    left, floor_y, width, _, ceiling_y, _ = numbers(each.find("path", "limit")[0].get("d"))
+    floor_label, ceiling_label = reversed(each.find("text", "note end")[-2:])
+    assert (floor_label.text, ceiling_label.text) == (f"floor {FLOOR}", f"ceiling {CEILING}")
+    assert float(ceiling_label.get("y")) < ceiling_y < floor_y < float(floor_label.get("y"))
+
+    first = (days[0] - 1) * 24
+    hour_width = width / min(120, len(maps))
+
+    def x_of(when):
+        return left + (when - first) * hour_width
+
+    def y_of(temperature):
+        return floor_y + (ceiling_y - floor_y) * float(temperature - FLOOR) / (CEILING - FLOOR)
+
+    assert is_near([numbers(line.get("d"))[0] for line in lines], [x_of((day - 1) * 24) for day in days], 0.06)
+    now = each.find("rect", "now")[0]
+    assert is_near((float(now.get("x")), float(now.get("width"))), (x_of(hour), hour_width), 0.06)
+
+    shown = maps[first : days[-1] * 24]
+    for css_class, temperatures in [
+        ("setting", [other.setting for other in shown]),
+        ("need", [other.highest_need for other in shown]),
+    ]:
+        path = each.find("path", css_class)[-1].get("d")  # The first is in the chart's key.
+        assert re.fullmatch(r"M[\d.]+ [\d.]+(V[\d.]+H[\d.]+)+", path)
+        start, *steps = points(path)
+        assert start == (left, steps[0][0])
+        for when, (step, temperature) in enumerate(zip(steps, temperatures, strict=True), first):
+            # The step and both limit lines are rounded. This is less than 0.1 °C.
+            assert is_near(step, (y_of(temperature), x_of(when + 1)), 0.17), (css_class, hour, when)
+
+
 def run(days, folder):
     command = [os.environ["PROGRAM"], "network.json", f"--days={days}", "--seed=3", "--out", folder]
     return subprocess.run(command, check=True, capture_output=True, encoding="utf-8").stdout
@@ -204,7 +245,9 @@ def audit(folder, count, days, reach_east, reach_north):
         check_heading(each, hour)
         check_places(each, substations)
         check_labels(each, substations)
+        check_chart(maps, hour)
 
 
+# The city is crowded, and its last chart is only part full. The valley is wide, and has one chart.
 audit("city", count=300, days=12, reach_east=9000, reach_north=9000)
 audit("valley", count=9, days=2, reach_east=4000, reach_north=900)
