@@ -19,6 +19,9 @@ SVG = "{http://www.w3.org/2000/svg}"
 FLOOR, CEILING, RAMP = 75, 105, Decimal("0.75")
 PLANT = {"x_m": 1500, "y_m": -700, "floor_c": FLOOR, "ceiling_c": CEILING, "ramp_c_per_hour": float(RAMP)}
 
+# In °C. The city's background is sampled about every 800 m, and is straight in between.
+BLUR = 0.2
+
 Marker = namedtuple("Marker", "need received is_marked at")
 
 
@@ -157,8 +160,12 @@ def check_places(each, substations):
     assert abs(numbers(bar.get("d"))[3] - int(length) * {"m": 1, "km": 1000}[unit] * scale) <= 0.15
 
 
+def curve_of(substation):
+    return [(point["outdoor_c"], point["supply_c"]) for point in substation["needs"]]
+
+
 def need_at(substation, outdoor):
-    (cold, most), (warm, least) = ((point["outdoor_c"], point["supply_c"]) for point in substation["needs"])
+    (cold, most), (warm, least) = curve_of(substation)
     share = (warm - min(max(Fraction(outdoor), cold), warm)) / Fraction(warm - cold)
     return Decimal(math.ceil((least + (most - least) * share) * 100)) / 100
 
@@ -179,6 +186,56 @@ def check_labels(each, substations):
             assert label[0].text == f"{marker.need - marker.received} °C short"
         else:
             assert marker.need == need_at(by_name[label.text], label[0].text.removesuffix(" °C out"))
+
+
+def read_color_key(each):
+    """Returns the range of temperatures that each color stands for."""
+    marks = [(float(mark.get("x")), int(mark.text)) for mark in each.find("text", "note middle")]
+    (first_x, first), (last_x, last) = marks[0], marks[-1]
+
+    def temperature_at(x):
+        exact = first + (x - first_x) * (last - first) / (last_x - first_x)
+        assert abs(exact - round(exact)) < 0.05
+        return round(exact)
+
+    assert all(temperature_at(x) == temperature for x, temperature in marks)
+    swatches = [rect for rect in each.root.iter(SVG + "rect") if rect.get("height") == "12"]
+    edges = [float(swatch.get("x")) for swatch in swatches]
+    edges.append(edges[-1] + float(swatches[-1].get("width")))
+    levels = [temperature_at(edge) for edge in edges]
+    return {swatch.get("fill"): (low, high) for swatch, low, high in zip(swatches, levels, levels[1:])}
+
+
+def encloses(outlines, x, y):
+    """The even-odd rule."""
+    crossings = sum(
+        (ay > y) != (by > y) and ax + (y - ay) / (by - ay) * (bx - ax) > x
+        for outline in outlines
+        for (ax, ay), (bx, by) in zip(outline, outline[1:] + outline[:1])
+    )
+    return crossings % 2 == 1
+
+
+def check_background(each, substations):
+    """Under each marker is the key's color for the outdoor temperature that its need implies."""
+    key = read_color_key(each)
+    bands = [
+        (band.get("fill"), [points(outline) for outline in band.get("d").split("z")])
+        for band in reversed(each.find("path", "band"))
+    ]
+    seen = set()
+    for substation in substations:
+        marker = each.markers[substation["name"]]
+        (cold, most), (warm, least) = curve_of(substation)
+        if not least < marker.need < most:
+            continue  # A level curve doesn't tell the temperature.
+        outdoor = warm + (cold - warm) * float(marker.need - least) / (most - least)
+        fill = next(fill for fill, outlines in bands if encloses(outlines, *marker.at))
+        low, high = key[fill]
+        assert low - BLUR <= outdoor <= high + BLUR, (substation["name"], outdoor, low, high)
+        seen.add(fill)
+
+    return len(seen)
 
 
 def check_chart(maps, hour):
@@ -246,6 +303,11 @@ def audit(folder, count, days, reach_east, reach_north):
         check_places(each, substations)
         check_labels(each, substations)
         check_chart(maps, hour)
+
+    # Substations take turns, since a large network would take long.
+    turns = math.ceil(count / 30)
+    colors = [check_background(each, substations[hour % turns :: turns]) for hour, each in enumerate(maps)]
+    assert min(colors) >= 1 and max(colors) >= 3
 
 
 # The city is crowded, and its last chart is only part full. The valley is wide, and has one chart.
