@@ -52,6 +52,7 @@ For every network and seed:
 - An hour's shortfall is the need less the coolest water that arrived in it, or 0. Degree-hours is the sum of a substation's shortfalls, the worst is the largest of them, and the worst hour is the first that has it.
 - In every minute, each substation receives what it needs, or the ceiling if it needs more. The trial's schedule, which the maps and the table are made from, starts no earlier than the longest pipe needs, and no schedule for those hours that does this within the plant's limits is cooler in any of them.
 - A substation's need in each hour is on its own curve, rounded up to 0.01 °C, at the outdoor temperature of its own place and that hour. Only the climate and the seed choose the weather.
+- The table is printed only after a map has been saved for every hour, and it's made from the same trial as they are. Saving maps removes and renames nothing.
 
 ## What's only tested
 

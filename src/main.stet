@@ -26,6 +26,12 @@ fn read_network(file: cli.File) -> network.Network {
 }
 
 fn run(options: Options) {
+  // A table is only printed once every map is saved, and it's of the same trial as they are.
+  claim before io.write_stdout(_) { folder.save_maps returned _ }
+  claim before report.shortfall_table(tallied) {
+    any folder.save_maps(drawn, _) returned _ { identical(drawn, tallied) }
+  }
+
   trial = Trial(read_network(options.network), options.days, options.seed)
   folder.save_maps(trial, options.out.path()) catch e { fail Failure.write_failed("{e}") }
 

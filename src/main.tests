@@ -1,5 +1,6 @@
 // These tests run the real main on a simulated machine.
 import server/scenarios { CommandResult, check_concurrent, read_file, run_command, write_file }
+import ./map/page
 import ./samples { village, village_json }
 
 const one_day = "--days 1 --seed 7 --out maps"
@@ -8,10 +9,16 @@ fn with_tool(scene: fn()) {
   scenarios.run(main, autostart: false, files: [("village.json", village_json)], scene)
 }
 
+fn map_path(folder: Str, hour: Int) -> Text { "{folder}/day-001-hour-{hour.zero_pad(2)}.svg" }
+
 fn first_day_maps(folder: Str) -> List<Text> {
-  List.filled_by(24, hour => {
-    read_file("{folder}/day-001-hour-{hour.zero_pad(2)}.svg") else panic("each hour has a map")
-  })
+  List.filled_by(24, hour => read_file(map_path(folder, hour)) else panic("each hour has a map"))
+}
+
+fn drawn_maps(seed: u64) -> List<Text> {
+  trial = Trial(village(), 1, seed)
+  layout = page.Layout.of(trial)
+  List.filled_by(24, hour => page.draw(trial, layout, hour))
 }
 
 test "a trial saves a map for each hour, and ends with a table that agrees" with scenarios {
@@ -64,6 +71,26 @@ test "two trials into one folder act as if one ran after the other" with scenari
   set_time_limit(120s)
   with_tool(() => {
     check_concurrent("village.json {one_day}", "village.json --days 1 --seed 8 --out maps")
+  })
+}
+
+test "a run that's stopped prints no table, and running it again completes the maps"
+    with scenarios {
+  set_time_limit(120s)
+  earlier = drawn_maps(8)
+  wanted = drawn_maps(7)
+  with_tool(() => {
+    for hour, svg in earlier { write_file(map_path("maps", hour), svg) }
+
+    // Maps aren't synced, so they aren't promised to outlast a power cut.
+    outcome = simulate(except: [:power_loss], () => run_command("village.json {one_day}"))
+
+    saved = first_day_maps("maps")
+    for hour, svg in saved { expect svg == earlier[hour] or svg == wanted[hour] }
+    if outcome.exit_code == 0 or outcome.stdout != "" { expect saved == wanted }
+
+    expect run_command("village.json {one_day}").exit_code == 0
+    expect first_day_maps("maps") == wanted
   })
 }
 

@@ -26,6 +26,10 @@ fn is_map_name(name: Str) -> Bool {
 // Replaces an earlier trial's maps. It refuses to start if any would be left over, since they'd
 // look like part of this trial.
 pub fn save_maps(trial: Trial, folder: Path) {
+  // Nothing is removed or renamed, and no map is lost without a failure.
+  claim never uses files except [io.make_folders, io.lock, io.list_names, io.save]
+  claim if succeeds { io.save never failed and io.save.calls.size == trial.hours }
+
   io.make_folders(folder)
   _lock = io.lock("{folder}/")
 
