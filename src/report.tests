@@ -54,6 +54,24 @@ test "each printed row matches a plain model" (sketches: [Sketch; 3], seed: u64)
   }
 }
 
+test "a warning gives the coldest weather at its own substation" (
+  sketches: [Sketch; 3],
+  seed: u64,
+) {
+  weather = Weather(Climate {}, seed)
+  var expected = List<Text>()
+  for at, sketch in sketches {
+    place = Place { east: F64(sketch.x_m) - 700.0, north: F64(sketch.y_m) + 1900.0 }
+    coldest = List.filled_by(24, hour => weather.outdoor(place, hour)).sorted()[0]
+    if coldest >= Degrees(sketch.cold_end) { continue }
+    expected.push(
+      "S{at} fell to {coldest} °C, but its needs are only given down to {sketch.cold_end}.00 °C"
+    )
+  }
+
+  expect curve_warnings(Trial(network_of(sketches), 1, seed)) == expected
+}
+
 test "there's a warning only if the weather went past a curve's cold end" {
   expect curve_warnings(plain_trial(-28)).is_empty()
   expect curve_warnings(plain_trial(-29)) == [

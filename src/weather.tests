@@ -75,6 +75,30 @@ test "the first day meets a snap, and every five days have a snap and a thaw" (s
   }
 }
 
+test "a snap crosses the map at 8 km/h, on a straight front" (seed: u64) {
+  weather = Weather(Climate { daily_swing_c: 0, local_spread_c: 0 }, seed)
+  (east, north) = (weather.front_heading.cos(), weather.front_heading.sin())
+  ahead = Place { east: 24_000.0 * east, north: 24_000.0 * north }
+  beside = Place { east: -24_000.0 * north, north: 24_000.0 * east }
+  for hour, outdoor in first_days(weather, 6) {
+    expect (weather.outdoor(ahead, hour + 3) - outdoor).abs() <= 0.01
+    expect (weather.outdoor(beside, hour) - outdoor).abs() <= 0.01
+  }
+}
+
+test "the seed chooses the patches, the snaps and their heading" (seed: u64) {
+  climate = each(Climate { snap_depth_c: 0 }, Climate { local_spread_c: 0 })
+  (one, other) = (Weather(climate, seed), Weather(climate, seed +% 1))
+  expect first_days(one, 3) != first_days(other, 3)
+  expect one.front_heading != other.front_heading
+}
+
+test "patches change from day to day, and each snap is unlike the last" (seed: u64) {
+  climate = each(Climate { snap_depth_c: 0 }, Climate { local_spread_c: 0 })
+  hours = first_days(Weather(climate, seed), 15)
+  expect hours[120..240] != hours[240..]
+}
+
 test "afternoons are warmer than nights" {
   hours = first_days(Weather(Climate { snap_depth_c: 0, local_spread_c: 0 }, 1), 1)
   expect hours[3] == -4.5 and hours[15] == 0.5
