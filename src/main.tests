@@ -114,7 +114,13 @@ test "weather past a curve's end is a warning, and the trial goes on" with scena
 }
 
 test "days and a seed are required, and have to be in range" with scenarios {
-  arguments = each("--days 1", "--seed 1", "--days 0 --seed 1", "--days 1 --seed=-1")
+  arguments = each(
+    "--days 1",
+    "--seed 1",
+    "--days 0 --seed 1",
+    "--days 100001 --seed 1",
+    "--days 1 --seed=-1",
+  )
   with_tool(() => {
     expect run_command("village.json {arguments} --out maps").exit_code == 2
   })

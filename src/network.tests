@@ -52,3 +52,34 @@ test "an impossible value is refused, and named" {
   _ = parse(file_with(mill).replace(good, bad)) catch json.Error(e) { path = e.path }
   expect path == expected_path
 }
+
+test "the end of each range is accepted, and the next value is refused" {
+  (field, usual, last, past) = each(
+    ("x_m", "10", "100000000", "100000000.001"),
+    ("y_m", "-20.5", "-100000000", "-100000000.001"),
+    ("pipe_m", "900", "1000000", "1000000.001"),
+    ("flow_m_per_s", "1.5", "1000", "1000.001"),
+    ("flow_m_per_s", "1.5", "0.001", "0.0009"),
+    ("ceiling_c", "110", "1000", "1000.01"),
+    ("floor_c", "70", "-1000", "-1000.01"),
+    ("floor_c", "70", "110", "110.01"),
+    ("supply_c", "105", "105.01", "105.001"),
+  )
+  setting = "\"{field}\":"
+  expect parse(file_with(mill).replace(setting + usual, setting + last)) != parse(file_with(mill))
+  expect parse(file_with(mill).replace(setting + usual, setting + past)) fails json.Error { .. }
+}
+
+test "a climate is read, and what it leaves out has the default that README.md gives" {
+  source = file_with(mill).replace(`"plant"`, `"climate":{"mean_c":-7},"plant"`)
+  defaults = Climate {
+    mean_c: -2,
+    daily_swing_c: 2.5,
+    snap_depth_c: 18,
+    local_spread_c: 4,
+    patch_m: 12_000,
+  }
+
+  expect parse(file_with(mill)).climate == defaults
+  expect parse(source).climate == Climate { ..defaults, mean_c: -7 }
+}

@@ -1,4 +1,6 @@
+import /src/network { Network, Plant, Substation }
 import /src/samples { village }
+import /src/weather { Climate }
 
 fn page_of(trial: Trial, hour: Size) -> Text { draw(trial, Layout.of(trial), hour) }
 
@@ -28,6 +30,19 @@ test "a map marks exactly the substations that some minute left short" {
   }
 
   expect 0 < hours_short < 48
+}
+
+test "any network within the ranges can be drawn" (
+  plant: Plant,
+  drawn: [Substation; 2],
+  climate: Climate,
+  seed: u64,
+) {
+  substations = List.filled_by(2, at => Substation { ..drawn[at], name: "S{at}" })
+  svg = page_of(Trial(Network { plant, substations, climate }, 1, seed), 23)
+  expect marked(svg, "underheated").size + marked(svg, "supplied").size == 2
+  expect svg.contains(`class="band"`)
+  expect not svg.lower_ascii().contains("nan") and not svg.lower_ascii().contains("inf")
 }
 
 test "a name can't break the SVG" {
