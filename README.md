@@ -47,18 +47,29 @@ An optional `"climate"` object, beside `"plant"`, can set any of these:
 For every network and seed:
 
 - A delay is the pipe length divided by the flow speed, rounded up to whole minutes.
-- The plant's setting stays between its floor and ceiling, and never moves further from one hour to the next than the ramp limit.
-- A substation gets the underheated marker, and the table counts that hour as short, exactly when in some minute of the hour the plant's setting one delay earlier is below its need.
-- An hour's shortfall is the need less the coolest water that arrived in it, or 0. Degree-hours is the sum of a substation's shortfalls, the worst is the largest of them, and the worst hour is the first that has it.
-- In every minute, each substation receives what it needs, or the ceiling if it needs more. The trial's schedule, which the maps and the table are made from, starts no earlier than the longest pipe needs, and no schedule for those hours that does this within the plant's limits is cooler in any of them.
 - A substation's need in each hour is on its own curve, rounded up to 0.01 °C, at the outdoor temperature of its own place and that hour. Only the climate and the seed choose the weather.
-- The table is printed only after a map has been saved for every hour, and it's made from the same trial as they are. Saving maps removes and renames nothing.
+- The plant's setting stays between its floor and ceiling, and never moves further from one hour to the next than the ramp limit.
+- In every minute, each substation receives at least what it needs, or the ceiling if it needs more.
+- The trial's schedule starts no earlier than the longest pipe needs. No schedule for those hours that keeps the two rules above is cooler in any of them.
+- A substation gets the underheated marker, and the table counts that hour as short, exactly when in some minute of the hour the plant's setting one delay earlier is below its need.
+- An hour's shortfall is the need less the coolest water that arrived in it, or 0 if that was enough. Degree-hours is the sum of a substation's shortfalls, the worst is the largest of them, and the worst hour is the first that has it.
+- The table is only made once as many maps have been saved as the trial has hours, and it's of the trial that was passed to be drawn.
+
+The proofs start from the network once it's been read, and take each outdoor temperature as the weather gives it. They stop at the choice of marker and the table's numbers, before those are written as SVG or text. They don't show that a run can't crash.
+
+The compiler also checks that the code that runs a trial and draws a map can't read the clock, the system's random numbers or anything else outside.
 
 ## What's only tested
 
-- Reading the network file.
-- That the weather is smooth across the map and through time, and has its snaps.
-- Drawing and saving the maps, and printing the table. test/audit.py checks the saved maps of 300 substations against the rules above and against the table.
-- That the same inputs and seed give byte-identical maps. The compiler also checks that the code that runs a trial and draws a map can't read the clock, the system's random numbers or anything else outside.
-
-The ranges of the numbers in the file are checked as it's read.
+- Reading the command line and the network file. The ranges of their numbers are checked on every run.
+- That the weather is smooth across the map and through time, stays within its climate, and has snaps that travel.
+- Drawing the maps and printing the table. test/audit.py runs the built program on 300 substations for 12 days, and on 9 for 2. It reads back every map, and checks:
+  - each marker against the settings of the earlier maps, and every column of the table against the markers
+  - that each marker, pipe and label is at its own substation's place, at the scale bar's scale
+  - that the chart draws the settings and the highest needs of the days that it names
+  - for a sample of the markers, that the color underneath is the key's color for the weather there, to within 0.2 °C
+- That the background paints each place's own temperature, to within 0.1 °C, where patches are much wider than its grid. Patches that are only a few cells wide can be blurred or missed.
+- The warning about weather past a curve's end.
+- Saving each map under its own name, leaving other files alone, two runs into one folder, and a run that's killed or meets a failing disk.
+- That the same inputs and seed give byte-identical maps, by running twice on one machine.
+- That generated networks from across the ranges can be drawn without a crash. The longest trial, of 100,000 days, isn't tested.
