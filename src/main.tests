@@ -67,6 +67,14 @@ test "other files in the folder are left alone" with scenarios {
   })
 }
 
+test "an annotated copy of a map doesn't stop the next run" with scenarios {
+  with_tool(() => {
+    write_file("maps/day-001-hour-05-annotated.svg", "mine")
+    expect run_command("village.json {one_day}").stderr == ""
+    expect read_file("maps/day-001-hour-05-annotated.svg") == "mine"
+  })
+}
+
 test "two trials into one folder act as if one ran after the other" with scenarios {
   set_time_limit(120s)
   with_tool(() => {
