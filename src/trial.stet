@@ -5,7 +5,9 @@ import ./schedule { Load, Schedule, obeys_ramp, plan, serves, stays_in_range }
 import ./units { Celsius, Degrees }
 import ./weather { Place, Weather }
 
-pub type Days = Int where 1 <= it <= 100_000
+pub const most_days = 100_000
+
+pub type Days = Int where 1 <= it <= most_days
 
 pub type Trial {
   pub readonly network: Network,

@@ -1,6 +1,6 @@
 // Saves a trial's maps, one file for each hour.
 import io
-import /src/trial { Trial }
+import /src/trial { Trial, most_days }
 import ./page
 
 pub data LeftoverMap { name: Text }
@@ -11,16 +11,27 @@ LeftoverMap is Shown {
   }
 }
 
-// Day numbers all have one width, so that the names sort in time order.
-fn file_names(hours: Size) -> List<Text> {
-  width = max(3, "{hours / 24}".size)
-  List.filled_by(hours, hour => {
-    "day-{(hour / 24 + 1).zero_pad(width)}-hour-{(hour % 24).zero_pad(2)}.svg"
-  })
+fn file_name(day: Int, width: Int, hour: Int) -> Text {
+  "day-{day.zero_pad(width)}-hour-{hour.zero_pad(2)}.svg"
 }
 
+// A trial's day numbers all have one width, so that the names sort in time order.
+fn day_width(days: Int) -> Int { max(3, "{days}".size) }
+
+fn file_names(hours: Size) -> List<Text> {
+  width = day_width(hours / 24)
+  List.filled_by(hours, hour => file_name(hour / 24 + 1, width, hour % 24))
+}
+
+// Any other file is the user's own, however much its name looks like a map's.
 fn is_map_name(name: Str) -> Bool {
-  name.starts_with("day-") and name.contains("-hour-") and name.ends_with(".svg")
+  ["day", digits, "hour", ending] = name.split('-').list() else return false
+  day = digits.to_int() else return false
+  hour = ending.trim_suffix(".svg").to_int() else return false
+  1 <= day <= most_days
+    and 0 <= hour < 24
+    and day_width(1) <= digits.size <= day_width(most_days)
+    and name == file_name(day, digits.size, hour)
 }
 
 // Replaces an earlier trial's maps. It refuses to start if any would be left over, since they'd
@@ -36,7 +47,7 @@ pub fn save_maps(trial: Trial, folder: Path) {
   names = file_names(trial.hours)
   replaced = Set.of(names)
   for name in io.list_names(folder) {
-    if is_map_name(name) and not replaced.has(name) { fail LeftoverMap { name } }
+    if not replaced.has(name) and is_map_name(name) { fail LeftoverMap { name } }
   }
 
   layout = page.Layout.of(trial)
@@ -44,9 +55,4 @@ pub fn save_maps(trial: Trial, folder: Path) {
     // The seed can make a map again, so it isn't worth a sync.
     io.save("{folder}/{name}", page.draw(trial, layout, hour), durable: false)
   }
-}
-
-test "names sort in time order" {
-  expect file_names(48)[25] == "day-002-hour-01.svg"
-  expect file_names(1000 * 24).is_sorted()
 }

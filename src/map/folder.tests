@@ -23,3 +23,8 @@ test "every map of a trial is known as one" {
   days = each(1, 999, 1000)
   expect file_names(days * 24).all(name => some_trial_saves(name) and is_map_name(name))
 }
+
+test "names sort in time order" {
+  expect file_names(48)[25] == "day-002-hour-01.svg"
+  expect file_names(1000 * 24).is_sorted()
+}
