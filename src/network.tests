@@ -36,6 +36,10 @@ test "a network needs substations, each with its own name" {
   expect parse(file_with("{mill},{mill}")) fails Problem.repeated_name("Mill")
 }
 
+test "a space after a name doesn't make it another name" {
+  expect parse(file_with("{mill},{mill.replace("Mill", "Mill ")}")) fails Problem.repeated_name(_)
+}
+
 test "an impossible value is refused, and named" {
   (good, bad, expected_path) = each(
     ("1.5", "0", "substations[0].flow_m_per_s"),
