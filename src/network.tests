@@ -40,6 +40,40 @@ test "a space after a name doesn't make it another name" {
   expect parse(file_with("{mill},{mill.replace("Mill", "Mill ")}")) fails Problem.repeated_name(_)
 }
 
+// Each pair is a spelling, and what a reader sees of it on a map.
+const letters: List<(Text, Text)> = [("é", "é"), ("e\u{301}", "é"), ("e", "e"), ("E", "E")]
+
+const gaps: List<(Text, Text)> = [
+  (" ", " "),
+  ("  ", " "),
+  ("\u{a0}", " "),
+  ("\t", " "),
+  ("", ""),
+  ("\u{ad}", ""),
+  ("\u{1}", "\u{fffd}"),
+  ("\u{2}", "\u{fffd}"),
+]
+
+fn mill_named(name: Str) -> Text { mill.replace(`"Mill"`, json.encode(Text(name))) }
+
+test "two names are refused exactly when a reader couldn't tell them apart" {
+  padding = each("", " ", "\u{feff}")
+  names = letters.flat_map(((letter, letter_seen)) => {
+    gaps.map(((gap, gap_seen)) => ("Caf{letter}{gap}Row", "Caf{letter_seen}{gap_seen}Row"))
+  })
+
+  for (one, one_seen) in names {
+    for (other, other_seen) in names {
+      source = file_with("{mill_named(one)},{mill_named(padding + other + padding)}")
+      if one_seen == other_seen {
+        expect parse(source) fails Problem.repeated_name(_)
+      } else {
+        expect parse(source).substations[0].name == one
+      }
+    }
+  }
+}
+
 test "an impossible value is refused, and named" {
   (good, bad, expected_path) = each(
     ("1.5", "0", "substations[0].flow_m_per_s"),
