@@ -20,7 +20,7 @@
 - The schedule starts early enough to fill the longest pipe before the trial, at whatever setting suits it. It doesn't plan for the hours after the trial, so its last settings may fall.
 - There's one snap in every five days, and the first begins on day 1. Each reaches 70% to 100% of `snap_depth_c`, and crosses the map at 8 km/h.
 - The weather depends only on the seed, the climate and the position relative to the plant. More days or more substations don't change it.
-- A network needs at least one substation, and names have to differ. An unknown field is refused.
+- A network needs at least one substation, and names have to differ by more than spacing, invisible characters or how an accent was typed. Case counts as a difference. An unknown field is refused.
 - A pipe may be shorter than the straight line to the plant. The map draws every pipe straight.
 - The ranges only keep the arithmetic safe: 100,000 days, temperatures within ±1,000 °C, climate values up to 100 °C, positions within ±100,000 km, pipes up to 1,000 km, and speeds from 0.001 to 1,000 m/s.
 - A run replaces the maps in its folder, and leaves other files alone. A map is any file with a name that some trial would save. It refuses a folder with maps that it wouldn't replace, and waits for another run that's using the folder.

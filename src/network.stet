@@ -1,5 +1,7 @@
 // The heating network, as the engineer describes it in a JSON file.
 import json { Json }
+import printf
+import unicode
 import ./curve { Curve }
 import ./units { Celsius, Coordinate, Delay, Difference, FlowSpeed, PipeLength }
 import ./weather { Climate, Place }
@@ -38,6 +40,17 @@ Problem is Shown {
   }
 }
 
+// What a reader sees of a name, which is all that tells one substation from another. Case shows, so
+// `unicode.name_key` would refuse too much.
+fn as_seen(name: Str) -> Text {
+  var visible = ""
+  for c in name.chars {
+    if not unicode.is_default_ignorable(c) { visible.push_char(c) }
+  }
+
+  printf.replace_control_chars(unicode.nfc(unicode.words(visible).join(" ")))
+}
+
 // Unknown fields are refused, so that a misspelled one isn't silently ignored.
 pub fn parse(source: [u8]) -> Network {
   network = json.decode_strict<Network>(source)
@@ -45,8 +58,7 @@ pub fn parse(source: [u8]) -> Network {
 
   var names = Set<Text>()
   for substation in network.substations {
-    if names.has(substation.name) { fail Problem.repeated_name(substation.name) }
-    names.add(substation.name)
+    if not names.add(as_seen(substation.name)) { fail Problem.repeated_name(substation.name) }
   }
 
   network
