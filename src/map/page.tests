@@ -1,6 +1,7 @@
 import /src/network { Network, Plant, Substation }
 import /src/samples { village }
 import /src/weather { Climate }
+import ./arial { drawn_width }
 
 fn page_of(trial: Trial, hour: Size) -> Text { draw(trial, Layout.of(trial), hour) }
 
@@ -64,4 +65,38 @@ test "the heading names the underheated, worst first" {
 test "names that don't fit in the heading are counted" {
   expect roll_call(["a".repeat(50), "b".repeat(50), "c"])
     == "Short of heat: {"a".repeat(50)} and 2 more"
+}
+
+fn between(text: Str, start: Str, end: Str) -> Str {
+  (_, some(rest)) = text.cut_text(start) else panic("the element has this")
+  rest.cut_text(end).0
+}
+
+fn number(text: Str) -> F64 { text.to_float() else panic("a coordinate") }
+
+// What each label's name covers, as a viewer draws it.
+fn name_areas(svg: Str) -> List<Area> {
+  svg.split_text("<text class=\"label").list()[1..].map(label => {
+    width = drawn_width(between(label, ">", "<"))
+    (x, y) = (number(between(label, "x=\"", "\"")), number(between(label, "y=\"", "\"")))
+    Area { left: x - width / 2.0, top: y - 10.0, width, height: 13.0 }
+  })
+}
+
+// What each underheated marker covers. Its path starts at the triangle's lowest corner.
+fn triangle_areas(svg: Str) -> List<Area> {
+  svg.split_text("<path class=\"underheated\"").list()[1..].map(marker => {
+    [x, y] = between(marker, "d=\"M", "l").words().map(word => number(word)) else panic("a point")
+    Area { left: x - 10.0, top: y - 17.0, width: 20.0, height: 17.0 }
+  })
+}
+
+test "a name in capitals doesn't cover its substation's shortfall marker" {
+  var network = village()
+  network.substations[1].name = "WOHNANLAGE MOOSWEG 23"
+  network.substations[1].x_m = -20_000
+  svg = page_of(Trial(network, 1, 7), 23)
+  [_, name] = name_areas(svg) else panic("both labels have room")
+  [triangle] = triangle_areas(svg) else panic("only this one is short")
+  expect not name.overlaps(triangle)
 }
