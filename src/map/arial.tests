@@ -3,7 +3,6 @@
 // In thousandths of the font's size, as Chromium measured Liberation Sans, which has Arial's
 // widths. Each is the wider of bold and regular. Chinese characters are square in any font.
 const widths: List<(Int, Text)> = [
-  (238, "'"),
   (278, " ,./Iijl"),
   (333, "()-:ft"),
   (389, "r"),
@@ -22,6 +21,8 @@ const widths: List<(Int, Text)> = [
   (1015, "@"),
   (1031, "Ю"),
 ]
+
+pub fn measured_chars() -> List<Char> { widths.flat_map(((_, chars)) => chars.char_list()) }
 
 // In pixels, at the maps' size of 12.
 pub fn drawn_width(text: Str) -> F64 {

@@ -1,7 +1,9 @@
 import /src/network { Network, Plant, Substation }
 import /src/samples { village }
+import /src/units { Meters }
 import /src/weather { Climate }
-import ./arial { drawn_width }
+import ./arial { drawn_width, measured_chars }
+import ./frame { map_area }
 
 fn page_of(trial: Trial, hour: Size) -> Text { draw(trial, Layout.of(trial), hour) }
 
@@ -76,7 +78,7 @@ fn number(text: Str) -> F64 { text.to_float() else panic("a coordinate") }
 
 // What each label's name covers, as a viewer draws it.
 fn name_areas(svg: Str) -> List<Area> {
-  svg.split_text("<text class=\"label").list()[1..].map(label => {
+  svg.split_text("<text class=\"label")[1..].map(label => {
     width = drawn_width(between(label, ">", "<"))
     (x, y) = (number(between(label, "x=\"", "\"")), number(between(label, "y=\"", "\"")))
     Area { left: x - width / 2.0, top: y - 10.0, width, height: 13.0 }
@@ -85,7 +87,7 @@ fn name_areas(svg: Str) -> List<Area> {
 
 // What each underheated marker covers. Its path starts at the triangle's lowest corner.
 fn triangle_areas(svg: Str) -> List<Area> {
-  svg.split_text("<path class=\"underheated\"").list()[1..].map(marker => {
+  svg.split_text("<path class=\"underheated\"")[1..].map(marker => {
     [x, y] = between(marker, "d=\"M", "l").words().map(word => number(word)) else panic("a point")
     Area { left: x - 10.0, top: y - 17.0, width: 20.0, height: 17.0 }
   })
@@ -99,4 +101,46 @@ test "a name in capitals doesn't cover its substation's shortfall marker" {
   [_, name] = name_areas(svg) else panic("both labels have room")
   [triangle] = triangle_areas(svg) else panic("only this one is short")
   expect not name.overlaps(triangle)
+}
+
+// Thirty substations, all short of heat, whose names are runs of one character.
+fn crowded_page(letter: Char, longest: Int) -> Text {
+  var network = village()
+  farm = network.substations[1]
+  network.substations = List.filled_by(30, at => Substation {
+    ..farm,
+    name: "{at}{"{letter}".repeat(longest * (30 - at) / 30)}",
+    x_m: Meters(at * 7 % 30 * 300),
+    y_m: Meters(at * 100),
+  })
+
+  network.climate = Climate { mean_c: -30, daily_swing_c: 0, snap_depth_c: 0, local_spread_c: 0 }
+  page_of(Trial(network, 1, 7), 0)
+}
+
+test "in any letters, a label's name is on the map, and off the markers and the other names" {
+  svg = crowded_page(each(measured_chars()), 24)
+  (names, triangles) = (name_areas(svg), triangle_areas(svg))
+  expect names.size >= 10 and triangles.size == 30
+  for at, name in names {
+    expect map_area.holds(name)
+    expect not triangles.any(triangle => triangle.overlaps(name))
+    expect not names[..at].any(other => other.overlaps(name))
+  }
+}
+
+test "in any letters, the heading fits the page, and names or counts everyone who's short" {
+  svg = crowded_page(each(measured_chars()), each(8, 24, 120))
+  roll = between(between(svg, `<text class="roll"`, "/text>"), ">", "<")
+  expect drawn_width(roll) <= map_area.width
+  if roll != "Short of heat: 30 substations" {
+    (named, more) = roll.trim_suffix(" more").cut_text(" and ")
+    expect named.split_text(", ").size + (more?.to_int() else 0) == 30
+  }
+}
+
+test "no text is painted over a marker, however wide a viewer's font is" {
+  (_, some(after_markers_begin)) =
+    page_of(Trial(village(), 1, 7), 23).cut_text(`class="supplied"`) else panic("Mill is supplied")
+  expect not after_markers_begin.contains(`class="label`)
 }
