@@ -26,4 +26,4 @@
 - A run replaces the maps in its folder, and leaves other files alone. A map is any file with a name that some trial would save. It refuses a folder with maps that it wouldn't replace, and waits for another run that's using the folder.
 - A run that's stopped leaves only some maps replaced, and prints no table. Running it again completes them. Maps aren't synced to disk, so a power cut soon after a run can damage them, and the cure is the same.
 - The map's background is sampled every 20 pixels, which is 39 times across. It blurs or misses patches that are only a few samples wide. The needs, the markers and the labels use each substation's exact place.
-- A label that has no room on the map is left out. Each marker has a tooltip with its name, its need and what it received.
+- A label that has no room on the map is left out. The room is estimated for Arial, so in a wider font labels may touch, but markers are always painted over them. Each marker has a tooltip with its name, its need and what it received.

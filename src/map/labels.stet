@@ -4,12 +4,11 @@ import /src/network { Network }
 import /src/trial { Trial }
 import /src/weather { Place }
 import ./frame { Area, Frame, Pixel, map_area, px }
+import ./lettering
 
 pub data Label { substation: Size, area: Area }
 
-// An SVG can't measure its text, so these are estimates.
-const char_width = 7.0
-const shortest_label = 12  // in characters, for the second line
+const narrowest_label = 84.0  // room for the second line
 const label_height = 28.0
 const marker_reach = 11.0
 
@@ -43,7 +42,7 @@ pub fn arrange(network: Network, frame: Frame) -> List<Label> {
   spots = network.substations.map(substation => frame.pixel_of(network.place_of(substation)))
   var taken = (spots + [plant]).map(at => marker_area(at)), labels = List<Label>()
   for index, substation in network.substations {
-    width = char_width * F64(max(substation.name.char_count(), shortest_label))
+    width = max(lettering.width_of(substation.name), narrowest_label)
     for area in choices(spots[index], plant, width) {
       if not map_area.holds(area) or taken.any(other => other.overlaps(area)) { continue }
       taken.push(area)

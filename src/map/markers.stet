@@ -1,5 +1,6 @@
 // The plant, its pipes and the substations.
 import markup
+import /src/network { Network }
 import /src/trial { Trial }
 import /src/weather { Place }
 import ./frame { Frame, Pixel, px }
@@ -21,13 +22,24 @@ pub fn Marker.outline(self, at: Pixel) -> Text {
   }
 }
 
+pub fn draw_pipes(network: Network, frame: Frame) -> Html {
+  plant = frame.pixel_of(Place { east: 0.0, north: 0.0 })
+  var pipes = ""
+  for substation in network.substations {
+    at = frame.pixel_of(network.place_of(substation))
+    pipes.add("M{px(plant.x)} {px(plant.y)}L{px(at.x)} {px(at.y)}")
+  }
+
+  // Many pipes would hide the weather.
+  opacity = (8.0 / F64(network.substations.size)).clamp(0.05, 0.35)
+  "<path class=\"pipe\" stroke-opacity=\"{opacity.to_fixed(2)}\" d=\"{pipes}\"/>\n"
+}
+
 pub fn draw(trial: Trial, frame: Frame, hour: Size) -> Html {
   plant = frame.pixel_of(Place { east: 0.0, north: 0.0 })
-  var pipes = "", supplied = List<Html>(), underheated = List<Html>()
+  var supplied = List<Html>(), underheated = List<Html>()
   for index, substation in trial.network.substations {
     at = frame.pixel_of(trial.network.place_of(substation))
-    pipes.add("M{px(plant.x)} {px(plant.y)}L{px(at.x)} {px(at.y)}")
-
     reading = trial.reading(index, hour)
     marker = marker_for(trial, index, hour)
     tooltip = "{substation.name}: needs {reading.need} °C, receives {reading.received} °C"
@@ -37,12 +49,8 @@ pub fn draw(trial: Trial, frame: Frame, hour: Size) -> Html {
     )
   }
 
-  // Many pipes would hide the weather.
-  pipe_opacity = (8.0 / F64(trial.loads.size)).clamp(0.05, 0.35)
-
   // Shortfalls come last, so that nothing hides one.
   """
-    <path class="pipe" stroke-opacity="{pipe_opacity.to_fixed(2)}" d="{pipes}"/>
     <rect class="plant" x="{px(plant.x - 8.0)}" y="{px(plant.y - 8.0)}" width="16" height="16"/>
     {supplied}{underheated}
     """

@@ -3,14 +3,14 @@ import markup
 import /src/trial { Trial, hour_label }
 import /src/units { Degrees }
 import ./field
-import ./frame { Area, Frame }
+import ./frame { Area, Frame, map_area }
 import ./labels { Label, arrange }
 import ./legend
+import ./lettering
 import ./markers
 import ./timeline { Timeline }
 
 const style: Html = embed "style.html"
-const roll_call_chars = 100
 const color_key_area = Area { left: 504.0, top: 644.0, width: 280.0, height: 12.0 }
 
 // What's the same in every hour's map.
@@ -29,6 +29,8 @@ pub fn draw(trial: Trial, layout: Layout, hour: Size) -> Text uses nothing {
   setting = trial.schedule.setting_at(hour * 60)
   summary = "Seed {trial.weather.seed} · plant set to {setting} °C · "
     + "{short.size} of {total.with_noun("substation", "substations")} underheated"
+
+  // The markers come after all else on the map, so that nothing hides one.
   svg: Html = """
     <svg xmlns="http://www.w3.org/2000/svg" width="808" height="860" viewBox="0 0 808 860">
     <title>{title}</title>
@@ -37,7 +39,8 @@ pub fn draw(trial: Trial, layout: Layout, hour: Size) -> Text uses nothing {
     <text class="note" x="24" y="47">{summary}</text>
     <text class="roll" x="24" y="63">{roll_call(short)}</text>
     {field.draw(trial.weather, layout.frame, hour)}{field.draw_key(trial.weather.climate, color_key_area)}
-    {markers.draw(trial, layout.frame, hour)}{labels.draw(trial, layout.labels, hour)}
+    {markers.draw_pipes(trial.network, layout.frame)}{labels.draw(trial, layout.labels, hour)}
+    {markers.draw(trial, layout.frame, hour)}
     {legend.draw(layout.frame)}{layout.timeline.draw(trial, hour)}</svg>
 
     """
@@ -57,14 +60,16 @@ fn underheated_names(trial: Trial, hour: Size) -> List<Text> {
 
 // As many names as fit on one line, since a crowded map has no room for every label.
 fn roll_call(names: [Text]) -> Text {
-  var line = ""
-  for at, name in names {
-    if at > 0 and line.char_count() + name.char_count() > roll_call_chars {
-      return "{line} and {names.size - at} more"
-    }
+  if names.is_empty() { return "" }
 
+  var line = "", fitting = "Short of heat: {names.size.with_noun("substation", "substations")}"
+  for at, name in names {
     line.add(if at == 0 { "Short of heat: {name}" } else { ", {name}" })
+    left_out = names.size - at - 1
+    longer = if left_out > 0 { "{line} and {left_out} more" } else { line }
+    if lettering.width_of(longer) > map_area.width { break }
+    fitting = longer
   }
 
-  line
+  fitting
 }

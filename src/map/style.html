@@ -1,5 +1,5 @@
 <style>
-text { font: 12px sans-serif; fill: #1c2733 }
+text { font: 12px Arial, Helvetica, sans-serif; fill: #1c2733 }
 .title { font-size: 22px; font-weight: bold }
 .note { fill: #566372 }
 .roll { fill: #b3170a }
