@@ -81,6 +81,18 @@ test "each place is painted in the color of its own temperature" (seed: u64, hou
   }
 }
 
+test "patches 600 m apart are painted in the colors of their own temperatures" {
+  weather = Weather(Climate { patch_m: 600 }, 7)
+  frame = Frame.around(village())
+  bands = Bands.of(weather.climate)
+  layers = layers_of(draw(weather, frame, 23))
+  for place in probes() {
+    band = band_seen(layers, bands, frame.pixel_of(place))
+    outdoor = F64(weather.outdoor(place, 23))
+    expect F64(bands.level(band)) - 0.2 <= outdoor <= F64(bands.level(band + 1)) + 0.2
+  }
+}
+
 test "a cold patch shows in a colder color than a warm one" {
   weather = Weather(patchy, 7)
   frame = Frame.around(village())
