@@ -1,6 +1,9 @@
 import /src/samples { village }
+import /src/trial { Trial }
+import /src/units { Degrees, Meters }
 import /src/weather { Place }
 import ./even_odd { encloses }
+import ./page
 
 test "the grid covers the map" {
   expect pixel_of(Spot { column: F64(columns - 1), row: F64(rows - 1) })
@@ -35,8 +38,8 @@ fn attribute(element: Str, name: Str) -> Str {
   rest.cut('"').0
 }
 
-fn layers_of(svg: Html) -> List<Layer> {
-  svg.text().lines().map(line => {
+fn layers_of(svg: Str) -> List<Layer> {
+  svg.lines().filter(line => line.contains(`class="band"`)).map(line => {
     outlines = attribute(line, "d").split('z').filter(part => not part.is_empty()).map(part => {
       numbers = part.trim_prefix("M").words().map(word => word.to_float() else panic("a number"))
       List.filled_by(numbers.size / 2, at => Spot {
@@ -73,7 +76,7 @@ test "each place is painted in the color of its own temperature" (seed: u64, hou
   weather = Weather(patchy, seed)
   frame = Frame.around(village())
   bands = Bands.of(patchy)
-  layers = layers_of(draw(weather, frame, hour))
+  layers = layers_of(draw(weather, frame, hour).text())
   for place in probes() {
     band = band_seen(layers, bands, frame.pixel_of(place))
     outdoor = F64(weather.outdoor(place, hour))
@@ -85,7 +88,7 @@ test "patches 600 m apart are painted in the colors of their own temperatures" {
   weather = Weather(Climate { patch_m: 600 }, 7)
   frame = Frame.around(village())
   bands = Bands.of(weather.climate)
-  layers = layers_of(draw(weather, frame, 23))
+  layers = layers_of(draw(weather, frame, 23).text())
   for place in probes() {
     band = band_seen(layers, bands, frame.pixel_of(place))
     outdoor = F64(weather.outdoor(place, 23))
@@ -93,10 +96,56 @@ test "patches 600 m apart are painted in the colors of their own temperatures" {
   }
 }
 
+type Spread = Int where 1 <= it <= 10
+type Depth = Int where 1 <= it <= 40
+type HourOfDay = Int where 0 <= it <= 23
+
+test "at any scale, the colors are right, or else the map says that they're rough" (
+  spread: Spread,
+  depth: Depth,
+  seed: u64,
+  hour: HourOfDay,
+) {
+  set_time_limit(120s)
+
+  // A network 4.4 km from north to south is drawn at 10 m to a pixel.
+  (length, patch, can_be_drawn) = each(
+    (4400, 2400, true),
+    (4400, 1200, true),
+    (4400, 600, true),
+    (4400, 300, false),
+    (80_000, 12_000, true),
+    (200_000, 12_000, false),
+    (800_000, 100_000_000, true),
+    (5_000_000, 100_000_000, false),
+  )
+  var network = village()
+  (network.substations[0].y_m, network.substations[1].y_m) = (0, Meters(length))
+  network.climate = Climate {
+    snap_depth_c: Degrees(depth),
+    local_spread_c: Degrees(spread),
+    patch_m: Meters(patch),
+  }
+
+  trial = Trial(network, 1, seed)
+  svg = page.draw(trial, page.Layout.of(trial), hour)
+  expect svg.contains("colors are rough") == not can_be_drawn
+  if not can_be_drawn { return }
+
+  (frame, bands, layers) = (Frame.around(network), Bands.of(network.climate), layers_of(svg))
+  slack = F64(spread) / 10.0 + F64(depth) / 100.0
+  for at in 0..100 {
+    pixel = Pixel { x: 31.0 + 81.7 * F64(at % 10), y: 79.0 + 60.3 * F64(at / 10) }
+    band = band_seen(layers, bands, pixel)
+    outdoor = F64(trial.weather.outdoor(frame.place_of(pixel), hour))
+    expect F64(bands.level(band)) - slack <= outdoor <= F64(bands.level(band + 1)) + slack
+  }
+}
+
 test "a cold patch shows in a colder color than a warm one" {
   weather = Weather(patchy, 7)
   frame = Frame.around(village())
-  layers = layers_of(draw(weather, frame, 23))
+  layers = layers_of(draw(weather, frame, 23).text())
   seen = probes()
     .sorted_by(place => weather.outdoor(place, 23))
     .map(place => { band_seen(layers, Bands.of(patchy), frame.pixel_of(place)) })
