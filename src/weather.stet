@@ -38,6 +38,13 @@ const warmest_hour = 15
 const hours_between_snaps = 120.0
 const front_meters_per_hour = 8000.0
 const patch_life_hours = 24.0
+const quickest_fall_hours = 14.0
+
+// The width of the narrowest thing in the weather, which is a patch or the front of a snap.
+pub fn Climate.detail_meters(self) -> F64 {
+  front = quickest_fall_hours * front_meters_per_hour
+  if @local_spread_c > 0 { min(F64(@patch_m), front) } else { front }
+}
 
 pub fn Weather.new(climate: Climate, seed: u64) -> Weather {
   claim result.climate == climate and result.seed == seed
@@ -81,7 +88,7 @@ fn Weather.snap_strength(self, hour: F64) -> F64 {
 
   // The first snap comes early, so that even a one-day trial meets it.
   start = draw(edit rng, 0.0, if index == 0 { 6.0 } else { 24.0 })
-  fall = draw(edit rng, 14.0, 20.0)
+  fall = draw(edit rng, quickest_fall_hours, 20.0)
   hold = draw(edit rng, 8.0, 36.0)
   thaw = draw(edit rng, 20.0, 36.0)
   depth = draw(edit rng, 0.7, 1.0)

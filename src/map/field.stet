@@ -28,30 +28,40 @@ fn Bands.color(self, band: Int) -> Color {
   colors.oklab(0.5 + 0.49 * warmth.sqrt(), chroma * hue.cos(), chroma * hue.sin())
 }
 
-const pixels_per_cell = 20
-const columns = 39
-const rows = 29
+// In pixels, from the coarsest. Each divides the map's width and height.
+const cell_sizes = [20, 10, 5]
 
-fn pixel_of(spot: Spot) -> Pixel {
-  Pixel {
-    x: map_area.left + spot.column * F64(pixels_per_cell),
-    y: map_area.top + spot.row * F64(pixels_per_cell),
-  }
+// With fewer, the straight lines between samples stray from the true temperatures.
+const cells_per_detail = 12.0
+
+// The coarsest cell that can show this weather at this scale, if any can.
+fn fitting_cell(climate: Climate, frame: Frame) -> Int? {
+  detail = climate.detail_meters() / frame.meters_per_pixel
+  cell_sizes.first_where(cell => F64(cell) * cells_per_detail <= detail)
 }
 
-fn sample(weather: Weather, frame: Frame, hour: Size) -> Grid {
+fn pixel_of(spot: Spot, cell: Int) -> Pixel {
+  Pixel { x: map_area.left + spot.column * F64(cell), y: map_area.top + spot.row * F64(cell) }
+}
+
+fn nodes_across(pixels: F64, cell: Int) -> Size {
+  (pixels.to_int() else panic("the map has a size")) / cell + 1
+}
+
+fn sample(weather: Weather, frame: Frame, hour: Size, cell: Int) -> Grid {
+  (columns, rows) = (nodes_across(map_area.width, cell), nodes_across(map_area.height, cell))
   values = List.filled_by(columns * rows, at => {
-    pixel = pixel_of(Spot { column: F64(at % columns), row: F64(at / columns) })
+    pixel = pixel_of(Spot { column: F64(at % columns), row: F64(at / columns) }, cell)
     F64(weather.outdoor(frame.place_of(pixel), hour))
   })
 
   Grid { columns, rows, values }
 }
 
-fn path_of(outlines: [List<Spot>]) -> Text {
+fn path_of(outlines: [List<Spot>], cell: Int) -> Text {
   var path = ""
   for outline in outlines {
-    points = outline.map(spot => pixel_of(spot)).map(at => "{px(at.x)} {px(at.y)}")
+    points = outline.map(spot => pixel_of(spot, cell)).map(at => "{px(at.x)} {px(at.y)}")
     path.add("M{points.join(" ")}z")
   }
 
@@ -61,7 +71,10 @@ fn path_of(outlines: [List<Spot>]) -> Text {
 // Each band is painted over the colder ones.
 pub fn draw(weather: Weather, frame: Frame, hour: Size) -> Html {
   bands = Bands.of(weather.climate)
-  grid = sample(weather, frame, hour)
+
+  // If no cell fits, the key warns of it, and finer ones would only make the file larger.
+  cell = fitting_cell(weather.climate, frame) else cell_sizes[0]
+  grid = sample(weather, frame, hour, cell)
   coldest = grid.values.min() else panic("the grid has nodes")
   warmest = grid.values.max() else panic("the grid has nodes")
 
@@ -70,14 +83,14 @@ pub fn draw(weather: Weather, frame: Frame, hour: Size) -> Html {
     level = F64(bands.level(band))
     is_covered = band + 1 < bands.count and F64(bands.level(band + 1)) <= coldest
     if is_covered or level > warmest { continue }
-    path = path_of(grid.outlines(level))
+    path = path_of(grid.outlines(level), cell)
     layers.push("<path class=\"band\" fill=\"{bands.color(band)}\" d=\"{path}\"/>\n")
   }
 
   Html.join(layers)
 }
 
-pub fn draw_key(climate: Climate, area: Area) -> Html {
+pub fn draw_key(climate: Climate, frame: Frame, area: Area) -> Html {
   bands = Bands.of(climate)
   width = area.width / F64(bands.count)
   var parts = List<Html>()
@@ -94,6 +107,12 @@ pub fn draw_key(climate: Climate, area: Area) -> Html {
         <text class="note middle" x="{x}" y="{area.bottom() + 14.0}">{bands.level(band)}</text>
         """)
     }
+  }
+
+  if fitting_cell(climate, frame) is none {
+    parts.push("""
+      <text class="note end" x="{area.right()}" y="{area.bottom() + 30.0}">The colors are rough: the weather's detail is too fine for this scale.</text>
+      """)
   }
 
   """

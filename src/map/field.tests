@@ -6,7 +6,9 @@ import ./even_odd { encloses }
 import ./page
 
 test "the grid covers the map" {
-  expect pixel_of(Spot { column: F64(columns - 1), row: F64(rows - 1) })
+  cell = each(cell_sizes)
+  grid = sample(Weather(Climate {}, 1), Frame.around(village()), 0, cell)
+  expect pixel_of(Spot { column: F64(grid.columns - 1), row: F64(grid.rows - 1) }, cell)
     == Pixel { x: map_area.right(), y: map_area.bottom() }
 }
 

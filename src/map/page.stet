@@ -38,7 +38,7 @@ pub fn draw(trial: Trial, layout: Layout, hour: Size) -> Text uses nothing {
     <text class="title" x="24" y="28">{title}</text>
     <text class="note" x="24" y="47">{summary}</text>
     <text class="roll" x="24" y="63">{roll_call(short)}</text>
-    {field.draw(trial.weather, layout.frame, hour)}{field.draw_key(trial.weather.climate, color_key_area)}
+    {field.draw(trial.weather, layout.frame, hour)}{field.draw_key(trial.weather.climate, layout.frame, color_key_area)}
     {markers.draw_pipes(trial.network, layout.frame)}{labels.draw(trial, layout.labels, hour)}
     {markers.draw(trial, layout.frame, hour)}
     {legend.draw(layout.frame)}{layout.timeline.draw(trial, hour)}</svg>
