@@ -3,7 +3,9 @@ import json { Json }
 import printf
 import unicode
 import ./curve { Curve }
-import ./units { Celsius, Coordinate, Delay, Difference, FlowSpeed, PipeLength }
+import ./units {
+  Celsius, Coordinate, Delay, Difference, FlowSpeed, Meters, MetersPerSecond, PipeLength,
+}
 import ./weather { Climate, Place }
 
 pub data Plant {
@@ -64,11 +66,17 @@ pub fn parse(source: [u8]) -> Network {
   network
 }
 
+// Whether water covers the pipe in so many minutes. A length and a speed needn't have the same
+// number of decimal places, so each side is scaled by the other's.
+spec fn Substation.is_reached_in(self, minutes: Int) -> Bool {
+  @flow_m_per_s.units * 10.pow(Meters.places) * 60 * minutes
+    >= @pipe_m.units * 10.pow(MetersPerSecond.places)
+}
+
 // The minutes that water takes to get here from the plant.
 pub fn Substation.delay(self) -> Delay {
-  // After that many minutes the water has covered the pipe, and a minute sooner it hasn't.
-  claim @flow_m_per_s.units * 60 * result >= @pipe_m.units
-  claim @flow_m_per_s.units * 60 * (result - 1) < @pipe_m.units
+  claim @is_reached_in(result)
+  claim not @is_reached_in(result - 1)
 
   @pipe_m.units.ceil_div(@flow_m_per_s.units * 60)
 }
