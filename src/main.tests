@@ -34,6 +34,26 @@ test "a trial saves a map for each hour, and ends with a table that agrees" with
   })
 }
 
+const town_json: Str = embed "../examples/town.json"
+
+test "the example in README.md gives the table that it shows" with scenarios {
+  set_time_limit(120s)
+  with_tool(() => {
+    write_file("town.json", town_json)
+    outcome = run_command("town.json --days 5 --seed 7 --out maps")
+    expect outcome.exit_code == 0 and outcome.stderr == ""
+    expect outcome.stdout.lines()[..5] == [
+      "Substation     Delay (min)  Hours short  Degree-hours  Worst (°C)  Worst hour",
+      "Old Town                18            0          0.00        0.00  -",
+      "Hospital                42            0          0.00        0.00  -",
+      "University              46            0          0.00        0.00  -",
+      "Harbor                  63           37        146.81        6.50  day 2 05:00",
+    ]
+
+    expect read_file("maps/day-005-hour-23.svg") is not none
+  })
+}
+
 test "the same seed gives the same maps, and another seed replaces them" with scenarios {
   with_tool(() => {
     expect run_command("village.json {one_day}")
