@@ -16,7 +16,7 @@ This saves maps/day-001-hour-00.svg to maps/day-005-hour-23.svg, and prints a ro
 
 Degree-hours is the sum of the hourly shortfalls. The exit code is 2 for bad input, and 3 if the output couldn't be written.
 
-The schedule knows the trial's weather in advance, so **a trial shows the best case**. A slow ramp or a long pipe makes the plant heat up earlier, as the chart under each map shows. What's still short is what no schedule could have supplied.
+The schedule knows the trial's weather in advance, so **a trial shows the best case**. A slow ramp or a long pipe makes the plant heat up earlier, as the chart under each map shows. What's still short is what no schedule could have supplied, which is a need above the ceiling.
 
 ## The network file
 
@@ -61,14 +61,15 @@ The compiler also checks that the code that runs a trial and draws a map can't r
 
 ## What's only tested
 
-- Reading the command line and the network file. The ranges of their numbers are checked on every run.
+- Reading the command line and the network file. The ranges of their numbers are checked on every run, and so is that names differ by more than spacing or invisible characters.
 - That the weather is smooth across the map and through time, stays within its climate, and has snaps that travel.
 - Drawing the maps and printing the table. test/audit.py runs the built program on 300 substations for 12 days, and on 9 for 2. It reads back every map, and checks:
   - each marker against the settings of the earlier maps, and every column of the table against the markers
   - that each marker, pipe and label is at its own substation's place, at the scale bar's scale
   - that the chart draws the settings and the highest needs of the days that it names
   - for a sample of the markers, that the color underneath is the key's color for the weather there, to within 0.2 °C
-- That the background paints each place's own temperature, to within 0.1 °C, where patches are much wider than its grid. Patches that are only a few cells wide can be blurred or missed.
+- That the background paints each place's own temperature, to within a tenth of `local_spread_c` plus a hundredth of `snap_depth_c`, or else the map says that its colors are rough.
+- That names fit the heading, and stay off the markers and each other, going by Arial's widths for a sample of characters.
 - The warning about weather past a curve's end.
 - Saving each map under its own name, leaving other files alone, two runs into one folder, and a run that's killed or meets a failing disk.
 - That the same inputs and seed give byte-identical maps, by running twice on one machine.
