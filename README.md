@@ -73,4 +73,5 @@ The compiler also checks that the code that runs a trial and draws a map can't r
 - The warning about weather past a curve's end.
 - Saving each map under its own name, leaving other files alone, two runs into one folder, and a run that's killed or meets a failing disk.
 - That the same inputs and seed give byte-identical maps, by running twice on one machine.
-- That generated networks from across the ranges can be drawn without a crash. The longest trial, of 100,000 days, isn't tested.
+- That generated networks from across the ranges can be drawn without a crash.
+- The longest trial, of 100,000 days, on one substation. That takes too long for `stet test`, so run `PROGRAM=tmp/coldsnap slow/longest_trial.py`.
