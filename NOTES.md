@@ -1,27 +1,30 @@
 # Notes
 
 ## Open questions about the spec
-- **How much does the plant know in advance?** The spec only says that it schedules "ahead of time". Here it knows the whole trial's weather, so a trial shows the best case. A slow ramp or a long pipe makes the plant heat up earlier, and only a need above the ceiling leaves a substation short. **So pipe lengths, flow speeds and the ramp limit never change a shortfall:** examples/town.json has the same ones with a ramp of 0 and pipes of 1,000 km. A forecast that is limited, or wrong, or a fixed setting at the trial's start, would make them count.
-- **What does a substation need in weather that its curve doesn't reach?** Here it needs what the nearest end of the curve says, as with a real controller. That can hide a shortfall, so the command warns when the weather gets colder than a curve goes. It doesn't warn past the warm end, where a curve that stops above the ceiling is marked short in even the mildest hour. It could warn there too, or extend the curve's line.
-- **Is "how much heat" a temperature?** The spec compares it with one, so here it is a supply temperature in °C, and not a power.
-- **May the weather of today's seeds change?** One random number chooses both the snaps' heading and how fast the first snap falls, from 14 to 20 hours. So no seed has a first snap that heads south and falls in less than 18. Later snaps aren't tied to the heading. Drawing the two apart is a small change, but every seed would then give a different table.
-- **Should a folder of maps outlast a power cut or a stopped run?** Here it needn't, since running again repairs it. But a stopped run leaves its maps mixed with the earlier trial's, and nothing in the folder says so. Syncing each map would nearly double a run's time, and replacing them all at once would take room for both trials.
+None.
 
 ## Rules that must always hold
 1. A substation's delay is its pipe length divided by its flow speed, rounded up to whole minutes.
 2. The plant's setting never goes below its floor or above its ceiling.
-3. The plant's setting never moves further in one hour than the ramp limit allows.
+3. The plant's setting never moves further in one hour than the ramp limit allows. That includes its first move from `--start`.
 4. A substation is marked underheated exactly when the temperature it receives, which is the plant's setting one delay earlier, is below what it needs.
-5. Nobody is left short of heat that the plant could have sent in time.
-6. The table of shortfalls agrees with the maps.
+5. Nobody is short of heat that the plant knew was needed and could still have sent in time, within its floor, ceiling and ramp limit.
+6. The table of shortfalls agrees with the maps, and so do its causes.
 7. The same inputs and seed give byte-identical maps.
+8. No setting depends on weather that the plant didn't yet know.
+9. A shortfall's three causes are never negative, and add up exactly to it.
 
 ## Other rules
 - A trial starts at midnight. The plant's setting and the outdoor temperature each change at the top of the hour.
 - A substation is underheated in an hour if it's short in any minute of it. The hour's shortfall is its need less the coolest water that arrived.
-- The schedule starts early enough to fill the longest pipe before the trial, at whatever setting suits it. It doesn't plan for the hours after the trial, so its last settings may fall.
+- Without `--start`, the plant's choices begin early enough to fill the longest pipe before the trial, and the first is free of the ramp limit. With it, every pipe is full of that setting, and the first choice is at day 1 00:00.
+- With `--forecast HOURS`, the plant knows the needs of the hour that it's choosing for and the next HOURS, and always the trial's first. It expects the last known needs to hold until the trial ends. It never plans for the hours after the trial, so its last settings may fall.
+- Each hour the plant aims for the coolest setting, not below its floor, from which it could ramp to every known or expected need whose water leaves in that hour or later. A need above the ceiling counts as the ceiling, and one whose water has only partly left still counts. It moves as near to that aim as the ramp limit allows.
+- Causes are worked out for each substation and hour, and the table adds them up. They, the mean settings and the best case's line are shown whenever either option is given, even if it changes nothing.
+- A mean setting covers the trial's own hours. It's rounded to 0.01 °C, with halves going to the warmer, also below zero.
+- The command warns when the weather gets colder than a substation's curve goes, but not when it gets warmer.
 - There's one snap in every five days, and the first reaches the plant on day 1. Each reaches 70% to 100% of `snap_depth_c`, and crosses the map at 8 km/h.
-- The weather depends only on the seed, the climate and the position relative to the plant. More days or more substations don't change it.
+- The weather depends only on the seed, the climate and the position relative to the plant. More days, more substations, a forecast or a start don't change it, and each seed keeps its weather from one version to the next.
 - A network needs at least one substation, and names have to differ by more than spacing, invisible characters or how an accent was typed. Case counts as a difference. An unknown field is refused.
 - A pipe may be shorter than the straight line to the plant. The map draws every pipe straight.
 - The ranges only keep the arithmetic safe: 100,000 days, temperatures within ±1,000 °C, climate values up to 100 °C, positions within ±100,000 km, pipes up to 1,000 km, and speeds from 0.001 to 1,000 m/s.
