@@ -58,6 +58,13 @@ pub spec fn Schedule.starts_just_in_time(self, loads: [Load]) -> Bool {
   @lead_hours == 0 or any load in loads { load.delay > (@lead_hours - 1) * 60 }
 }
 
+// The whole hours that it takes to fill the longest pipe.
+pub fn lead_hours_for(loads: [Load]) -> Size {
+  var lead_hours: Size = 0
+  for load in loads { lead_hours = max(lead_hours, load.delay.ceil_div(60)) }
+  lead_hours
+}
+
 // Returns the coolest schedule that meets every need, or runs at the ceiling for one that's above
 // it.
 pub fn plan(plant: Plant, loads: [Load], hours: Size) -> Schedule {
@@ -72,9 +79,7 @@ pub fn plan(plant: Plant, loads: [Load], hours: Size) -> Schedule {
   claim result.is_coolest(plant, loads)
   claim result.starts_just_in_time(loads)
 
-  var lead_hours: Size = 0
-  for load in loads { lead_hours = max(lead_hours, load.delay.ceil_div(60)) }
-
+  lead_hours = lead_hours_for(loads)
   var settings = List<Celsius>.filled(lead_hours + hours, plant.floor_c)
   for load in loads {
     raise_for_load(edit settings, lead_hours, load, plant.ceiling_c)
