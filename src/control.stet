@@ -10,6 +10,8 @@ pub type Forecast = Int where 0 <= it <= 240
 // begins early, at whatever setting suits it.
 pub data Handicap { forecast: Forecast? = none, start: Celsius? = none }
 
+pub fn Handicap.is_empty(self) -> Bool { @forecast is none and @start is none }
+
 pub fn Handicap.suits(self, plant: Plant) -> Bool {
   start = @start else return true
   plant.floor_c <= start <= plant.ceiling_c

@@ -1,21 +1,30 @@
-// coldsnap NETWORK --days N --seed N --out FOLDER
+// coldsnap NETWORK --days N --seed N --out FOLDER [--forecast HOURS] [--start DEGREES]
 import cli
 import io
 import system
+import ./control { Forecast, Handicap }
 import ./map/folder
 import ./network
 import ./report
 import ./trial { Days, Trial }
+import ./units { Degrees }
 
 // Tries a heating network's supply schedule against invented cold snaps.
 data Options {
-  network: cli.File,  // the JSON file that describes the network
-  days: Days,         // how many days the trial lasts
-  seed: u64,          // chooses the weather
-  out: cli.File,      // the folder for the hourly maps
+  network: cli.File,    // the JSON file that describes the network
+  days: Days,           // how many days the trial lasts
+  seed: u64,            // chooses the weather
+  out: cli.File,        // the folder for the hourly maps
+  forecast: Forecast?,  // how many hours ahead the plant knows the needs, if not all
+  start: Degrees?,      // the setting that the plant holds until the trial begins, in °C
 }
 
-Options is cli.Cli { network as "NETWORK", out as "--out FOLDER" }
+Options is cli.Cli {
+  network as "NETWORK",
+  out as "--out FOLDER",
+  forecast as "--forecast HOURS",
+  start as "--start DEGREES"
+}
 
 // The ways that a run can fail. Each one holds the message for the user.
 type Failure = bad_input(Text) | write_failed(Text)
@@ -25,6 +34,17 @@ fn read_network(file: cli.File) -> network.Network {
   network.parse(source) catch e { fail Failure.bad_input("{file.text()}: {e}") }
 }
 
+fn handicap_for(options: Options, plant: network.Plant) -> Handicap {
+  start = options.start else return Handicap { forecast: options.forecast }
+  if start < plant.floor_c or start > plant.ceiling_c {
+    fail Failure.bad_input(
+      "--start must be from the plant's floor to its ceiling, {plant.floor_c} to {plant.ceiling_c}"
+    )
+  }
+
+  Handicap { forecast: options.forecast, start }
+}
+
 fn run(options: Options) {
   // A table is only printed once every map is saved, and it's of the same trial as they are.
   claim before io.write_stdout(_) { folder.save_maps returned _ }
@@ -32,7 +52,8 @@ fn run(options: Options) {
     any folder.save_maps(drawn, _) returned _ { identical(drawn, tallied) }
   }
 
-  trial = Trial(read_network(options.network), options.days, options.seed)
+  described = read_network(options.network)
+  trial = Trial(described, options.days, options.seed, handicap_for(options, described.plant))
   folder.save_maps(trial, options.out.path()) catch e { fail Failure.write_failed("{e}") }
 
   for warning in report.curve_warnings(trial) {

@@ -154,6 +154,41 @@ test "days and a seed are required, and have to be in range" with scenarios {
   })
 }
 
+test "a bad forecast or start is refused by name, and no map is written" with scenarios {
+  (option, value) = each(
+    ("--forecast", "241"),
+    ("--forecast", "-1"),
+    ("--forecast", "1.5"),
+    ("--forecast", "soon"),
+    ("--forecast", ""),
+    ("--start", "100.01"),
+    ("--start", "69.99"),
+    ("--start", "5000"),
+    ("--start", "80.001"),
+    ("--start", "warm"),
+    ("--start", ""),
+  )
+  with_tool(() => {
+    outcome = run_command("village.json {one_day} {option} {value}".trim())
+    expect outcome.exit_code == 2 and outcome.stdout == "" and outcome.stderr.contains(option)
+    expect read_file(map_path("maps", 0)) is none
+  })
+}
+
+test "a forecast and a start reach the trial, up to the ends of their ranges" with scenarios {
+  (options, handicap) = each(
+    ("--forecast 0", Handicap { forecast: 0 }),
+    ("--start 70", Handicap { start: 70 }),
+    ("--forecast 240 --start 100.00", Handicap { forecast: 240, start: 100 }),
+  )
+  trial = Trial(village(), 1, 7, handicap)
+  with_tool(() => {
+    expect run_command("village.json {one_day} {options}")
+      == CommandResult { stdout: report.shortfall_table(trial) }
+    expect read_file(map_path("maps", 0)) == page.draw(trial, page.Layout.of(trial), 0)
+  })
+}
+
 test "a network that's missing or wrong is refused" with scenarios {
   with_tool(() => {
     expect run_command("x {one_day}")

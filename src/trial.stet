@@ -1,4 +1,5 @@
 // One trial: a network, its invented weather, the plant's schedule, and what each substation gets.
+import ./control { Handicap, steer }
 import ./curve
 import ./network { Network, Substation }
 import ./schedule { Load, Schedule, obeys_ramp, plan, serves, stays_in_range }
@@ -14,7 +15,9 @@ pub type Trial {
   pub readonly weather: Weather,
   pub readonly hours: Size,
   pub readonly loads: List<Load>,  // one for each substation, in the network's order
-  pub readonly schedule: Schedule,
+  pub readonly handicap: Handicap,
+  pub readonly schedule: Schedule,   // what the plant does
+  pub readonly best_case: Schedule,  // what it would do with no handicap
 }
   claim @loads.size == @network.substations.size
   claim every at in 0..@loads.size {
@@ -31,11 +34,17 @@ pub type Trial {
 
   claim stays_in_range(@schedule.settings, @network.plant)
   claim obeys_ramp(@schedule.settings, @network.plant.ramp_c_per_hour)
+  claim @schedule.lead_hours == @best_case.lead_hours
+  claim @schedule.settings.size == @schedule.lead_hours + @hours
+  claim if @handicap.is_empty() { @schedule == @best_case }
+
+  claim stays_in_range(@best_case.settings, @network.plant)
+  claim obeys_ramp(@best_case.settings, @network.plant.ramp_c_per_hour)
   claim every load in @loads {
-    serves(@schedule.settings, @schedule.lead_hours, load, @network.plant.ceiling_c)
+    serves(@best_case.settings, @best_case.lead_hours, load, @network.plant.ceiling_c)
   }
-  claim @schedule.is_coolest(@network.plant, @loads)
-  claim @schedule.starts_just_in_time(@loads)
+  claim @best_case.is_coolest(@network.plant, @loads)
+  claim @best_case.starts_just_in_time(@loads)
 
 // One substation's hour. `received` is the coolest water that arrived during it.
 pub data Reading { need: Celsius, received: Celsius }
@@ -48,9 +57,16 @@ pub fn Reading.shortfall(self) -> Degrees {
   if @is_underheated() { @need - @received } else { 0 }
 }
 
-pub fn Trial.new(take network: Network, days: Days, seed: u64) -> Trial uses nothing {
+pub fn Trial.new(
+  take network: Network,
+  days: Days,
+  seed: u64,
+  handicap: Handicap = Handicap {},
+) -> Trial uses nothing {
+  require handicap.suits(network.plant)
+
   // It's the trial that was asked for, and only the climate and the seed choose its weather.
-  claim result.network == old network and result.hours == days * 24
+  claim result.network == old network and result.hours == days * 24 and result.handicap == handicap
   claim identical(result.weather, Weather(result.network.climate, seed))
 
   weather = Weather(network.climate, seed)
@@ -59,9 +75,14 @@ pub fn Trial.new(take network: Network, days: Days, seed: u64) -> Trial uses not
     load_of(substation, network.place_of(substation), weather, hours)
   })
 
-  schedule = plan(network.plant, loads, hours)
+  best_case = plan(network.plant, loads, hours)
+  schedule = if handicap.is_empty() {
+    best_case
+  } else {
+    steer(network.plant, loads, hours, handicap)
+  }
 
-  Trial { network, weather, hours, loads, schedule }
+  Trial { network, weather, hours, loads, handicap, schedule, best_case }
 }
 
 fn load_of(substation: Substation, place: Place, weather: Weather, hours: Size) -> Load {
@@ -101,8 +122,11 @@ pub fn Trial.reading(self, substation: Size, hour: Size) -> Reading {
     @gap_at(substation, minute) == result.need.units - result.received.units
   }
 
-  // Nobody goes without heat that the plant could have sent.
-  claim result.received >= min(result.need, @network.plant.ceiling_c)
+  // In the best case, nobody goes without heat that the plant could have sent.
+  claim if @handicap.is_empty() {
+    result.received >= min(result.need, @network.plant.ceiling_c)
+  }
+
   claim result.received <= @network.plant.ceiling_c
 
   read_hour(@schedule, @loads[substation], hour)

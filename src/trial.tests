@@ -40,6 +40,13 @@ test "only a need above the ceiling goes unmet" (seed: u64) {
   }
 }
 
+test "a handicap changes the schedule, but not the needs or the best case" (seed: u64) {
+  best = Trial(village(), 2, seed)
+  trial = Trial(village(), 2, seed, Handicap { forecast: 1, start: 70 })
+  expect trial.loads == best.loads and trial.best_case == best.schedule
+  expect trial.reading(1, 0).received == 70 and best.reading(1, 0).received > 70
+}
+
 test "moving the whole network doesn't change the trial" {
   var moved = village()
   moved.plant.x_m += 500_000
