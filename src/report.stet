@@ -1,6 +1,6 @@
 // The table of shortfalls that ends a trial.
 import unicode
-import ./trial { Trial, hour_label }
+import ./trial { Causes, Trial, hour_label }
 import ./units { Degrees }
 
 // One substation's shortfalls over the whole trial.
@@ -56,23 +56,50 @@ fn tally_of(trial: Trial, substation: Size) -> Tally {
   tally
 }
 
+fn causes_of(trial: Trial, substation: Size) -> Causes {
+  require substation < trial.loads.size
+
+  var total = Causes {}
+  for hour in 0..trial.hours {
+    causes = trial.causes(substation, hour)
+    total.ceiling += causes.ceiling
+    total.start += causes.start
+    total.forecast += causes.forecast
+  }
+
+  total
+}
+
 pub fn shortfall_table(trial: Trial) -> Text {
-  var rows: List<List<Text>> = [
-    ["Substation", "Delay (min)", "Hours short", "Degree-hours", "Worst (°C)", "Worst hour"],
-  ]
+  has_causes = not trial.handicap.is_empty()
+  var headings: List<Text> = ["Substation", "Delay (min)", "Hours short", "Degree-hours"]
+  if has_causes { headings.extend(["By ceiling", "By start", "By forecast"]) }
+  headings.extend(["Worst (°C)", "Worst hour"])
+
+  var rows: List<List<Text>> = [headings]
   for index, substation in trial.network.substations {
     tally = tally_of(trial, index)
-    rows.push([
+    var row: List<Text> = [
       substation.name,
       "{trial.loads[index].delay}",
       "{tally.hours_short}",
       "{tally.degree_hours}",
-      "{tally.worst}",
-      if tally.hours_short > 0 { hour_label(tally.worst_hour) } else { "-" },
-    ])
+    ]
+    if has_causes {
+      causes = causes_of(trial, index)
+      row.extend(["{causes.ceiling}", "{causes.start}", "{causes.forecast}"])
+    }
+
+    row.push("{tally.worst}")
+    row.push(if tally.hours_short > 0 { hour_label(tally.worst_hour) } else { "-" })
+    rows.push(row)
   }
 
-  unicode.format_table(rows, [:left, :right, :right, :right, :right, :left])
+  // Every column but the first and last holds numbers.
+  unicode.format_table(
+    rows,
+    [:left] + List<unicode.Align>.filled(headings.size - 2, :right) + [:left],
+  )
 }
 
 // A curve stays level past its coldest point, which may understate the need, and hide a shortfall.

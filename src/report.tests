@@ -1,10 +1,11 @@
+import ./control { Handicap }
 import ./network { Network }
 import ./samples { Sketch, network_of, village }
 import ./weather { Climate, Place, Weather }
 
 // The same weather everywhere and every day: 2 degrees below the mean at 03:00, and 2 above it at
 // 15:00.
-fn plain_trial(mean_c: i8) -> Trial {
+fn plain_trial(mean_c: i8, handicap: Handicap = Handicap {}) -> Trial {
   climate = Climate {
     mean_c: Degrees(mean_c),
     daily_swing_c: 2,
@@ -12,7 +13,7 @@ fn plain_trial(mean_c: i8) -> Trial {
     local_spread_c: 0,
   }
 
-  Trial(Network { ..village(), climate }, 2, 1)
+  Trial(Network { ..village(), climate }, 2, 1, handicap)
 }
 
 // Farm is short at 01:00 and 05:00 by 0.32, at 02:00 and 04:00 by 0.64, and at 03:00 by 0.75.
@@ -22,6 +23,17 @@ test "the table adds up each substation's shortfalls" {
     "Mill                 10            0          0.00        0.00  -",
     "Farm                150           10          5.34        0.75  day 1 03:00",
   ]
+}
+
+test "either option adds the causes, even if it changes nothing" {
+  expect shortfall_table(
+    plain_trial(-10, each(Handicap { forecast: 240 }, Handicap { start: 100 }))
+  ).lines()
+    == [
+      "Substation  Delay (min)  Hours short  Degree-hours  By ceiling  By start  By forecast  Worst (°C)  Worst hour",
+      "Mill                 10            0          0.00        0.00      0.00         0.00        0.00  -",
+      "Farm                150           10          5.34        5.34      0.00         0.00        0.75  day 1 03:00",
+    ]
 }
 
 // In hundredths of a degree. Only a need above the ceiling goes unmet, so this has no schedule.

@@ -18,6 +18,7 @@ pub type Trial {
   pub readonly handicap: Handicap,
   pub readonly schedule: Schedule,   // what the plant does
   pub readonly best_case: Schedule,  // what it would do with no handicap
+  start_alone: Schedule,             // what it would do from the same start, if it knew every hour
 }
   claim @loads.size == @network.substations.size
   claim every at in 0..@loads.size {
@@ -57,6 +58,9 @@ pub fn Reading.shortfall(self) -> Degrees {
   if @is_underheated() { @need - @received } else { 0 }
 }
 
+// A shortfall, or a sum of them, split by what caused it.
+pub data Causes { ceiling: Degrees = 0, start: Degrees = 0, forecast: Degrees = 0 }
+
 pub fn Trial.new(
   take network: Network,
   days: Days,
@@ -76,13 +80,19 @@ pub fn Trial.new(
   })
 
   best_case = plan(network.plant, loads, hours)
-  schedule = if handicap.is_empty() {
+  start_alone = if handicap.start is none {
     best_case
+  } else {
+    steer(network.plant, loads, hours, Handicap { start: handicap.start })
+  }
+
+  schedule = if handicap.forecast is none {
+    start_alone
   } else {
     steer(network.plant, loads, hours, handicap)
   }
 
-  Trial { network, weather, hours, loads, handicap, schedule, best_case }
+  Trial { network, weather, hours, loads, handicap, schedule, best_case, start_alone }
 }
 
 fn load_of(substation: Substation, place: Place, weather: Weather, hours: Size) -> Load {
@@ -130,6 +140,15 @@ pub fn Trial.reading(self, substation: Size, hour: Size) -> Reading {
   claim result.received <= @network.plant.ceiling_c
 
   read_hour(@schedule, @loads[substation], hour)
+}
+
+pub fn Trial.causes(self, substation: Size, hour: Size) -> Causes {
+  require substation < @loads.size and hour < @hours
+
+  at_best = read_hour(@best_case, @loads[substation], hour).shortfall()
+  from_start = read_hour(@start_alone, @loads[substation], hour).shortfall()
+  in_all = @reading(substation, hour).shortfall()
+  Causes { ceiling: at_best, start: from_start - at_best, forecast: in_all - from_start }
 }
 
 // The setting changes only once an hour, so the first and last minutes see all that arrives.

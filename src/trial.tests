@@ -1,4 +1,6 @@
+import ./control { Forecast }
 import ./samples { village }
+import ./units { Celsius }
 
 test "water that's too cool for a single minute of the hour is a shortfall" {
   schedule = Schedule { lead_hours: 2, settings: [90, 79.99, 90, 90, 90] }
@@ -62,4 +64,20 @@ test "more days or more substations don't change a substation's needs" (seed: u6
 
 test "hours are labeled from day 1" {
   expect hour_label(0) == "day 1 00:00" and hour_label(47) == "day 2 23:00"
+}
+
+test "each cause is the difference between two whole trials" (seed: u64) {
+  (forecast, start) = (each<Forecast?>(none, 0, 2), each<Celsius?>(none, 70, 100))
+  trial = Trial(village(), 1, seed, Handicap { forecast, start })
+  (neither, start_alone) =
+    (Trial(village(), 1, seed), Trial(village(), 1, seed, Handicap { start }))
+  for substation in 0..2 {
+    for hour in 0..24 {
+      Causes { ceiling, start: by_start, forecast: by_forecast } = trial.causes(substation, hour)
+      expect ceiling == neither.reading(substation, hour).shortfall()
+      expect ceiling + by_start == start_alone.reading(substation, hour).shortfall()
+      expect ceiling + by_start + by_forecast == trial.reading(substation, hour).shortfall()
+      expect by_start >= 0 and by_forecast >= 0
+    }
+  }
 }
