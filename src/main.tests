@@ -201,3 +201,156 @@ test "a network that's missing or wrong is refused" with scenarios {
     }
   })
 }
+
+fn expect_table(network_json: Str, options: Str, stdout: Str) {
+  with_tool(() => {
+    write_file("net.json", network_json)
+    outcome = run_command("net.json {options} --out maps")
+    expect outcome.exit_code == 0 and outcome.stdout == stdout
+  })
+}
+
+// The weather never changes, and Far needs more than the ceiling.
+const steady_json = `
+  {
+    "plant": {"x_m": 0, "y_m": 0, "floor_c": 70, "ceiling_c": 100, "ramp_c_per_hour": 5},
+    "climate": {"mean_c": -10, "daily_swing_c": 0, "snap_depth_c": 0, "local_spread_c": 0},
+    "substations": [
+      {"name": "Near", "x_m": 0, "y_m": 0, "pipe_m": 0, "flow_m_per_s": 1,
+       "needs": [{"outdoor_c": -40, "supply_c": 90}]},
+      {"name": "Far", "x_m": 5000, "y_m": 0, "pipe_m": 5400, "flow_m_per_s": 1,
+       "needs": [{"outdoor_c": -40, "supply_c": 103}]}
+    ]
+  }
+  `
+
+test "a cold start leaves substations short until the ramp catches up" with scenarios {
+  expect_table(
+    steady_json,
+    "--days 1 --seed 1 --start 70",
+    """
+      Substation  Delay (min)  Hours short  Degree-hours  By ceiling  By start  By forecast  Worst (°C)  Worst hour
+      Near                  0            3         30.00        0.00     30.00         0.00       15.00  day 1 00:00
+      Far                  90           24        207.00       72.00    135.00         0.00       33.00  day 1 00:00
+
+      Mean setting: 96.67 °C (best case 99.79 °C)
+
+      """,
+  )
+}
+
+test "a start above the ceiling and a forecast of 241 hours are bad input" with scenarios {
+  (option, message) = each(
+    ("--start 100.01", "--start must be from the plant's floor to its ceiling, 70.00 to 100.00"),
+    ("--forecast 241", "--forecast must be 0 to 240 (see --help)"),
+  )
+  with_tool(() => {
+    write_file("net.json", steady_json)
+    expect run_command("net.json --days 1 --seed 1 --out maps {option}")
+      == CommandResult { exit_code: 2, stderr: "coldsnap: {message}\n" }
+  })
+}
+
+// Only the time of day changes the weather, and the ramp never holds the plant back.
+const swinging_json = `
+  {
+    "plant": {"x_m": 0, "y_m": 0, "floor_c": 60, "ceiling_c": 120, "ramp_c_per_hour": 50},
+    "climate": {"mean_c": -10, "daily_swing_c": 10, "snap_depth_c": 0, "local_spread_c": 0},
+    "substations": [
+      {"name": "Far", "x_m": 7000, "y_m": 0, "pipe_m": 7200, "flow_m_per_s": 1,
+       "needs": [{"outdoor_c": -20, "supply_c": 100}, {"outdoor_c": 0, "supply_c": 80}]}
+    ]
+  }
+  `
+
+test "a forecast that's shorter than the pipe misses the evening's cooling" with scenarios {
+  expect_table(
+    swinging_json,
+    "--days 1 --seed 1 --forecast 0",
+    """
+      Substation  Delay (min)  Hours short  Degree-hours  By ceiling  By start  By forecast  Worst (°C)  Worst hour
+      Far                 120           10         32.77        0.00      0.00        32.77        5.18  day 1 22:00
+
+      Mean setting: 87.18 °C (best case 86.84 °C)
+
+      """,
+  )
+}
+
+test "a forecast as long as the pipe is enough for a quick plant" with scenarios {
+  expect_table(
+    swinging_json,
+    "--days 1 --seed 1 --forecast 2",
+    """
+      Substation  Delay (min)  Hours short  Degree-hours  By ceiling  By start  By forecast  Worst (°C)  Worst hour
+      Far                 120            0          0.00        0.00      0.00         0.00        0.00  -
+
+      Mean setting: 86.84 °C (best case 86.84 °C)
+
+      """,
+  )
+}
+
+// Real snaps, and a plant that moves one degree an hour.
+const slow_plant_json = `
+  {
+    "plant": {"x_m": 0, "y_m": 0, "floor_c": 70, "ceiling_c": 105, "ramp_c_per_hour": 1},
+    "substations": [
+      {"name": "School", "x_m": 900, "y_m": 700, "pipe_m": 1500, "flow_m_per_s": 1.4,
+       "needs": [{"outdoor_c": -35, "supply_c": 108}, {"outdoor_c": 5, "supply_c": 68}]},
+      {"name": "Harbor", "x_m": 1800, "y_m": -1900, "pipe_m": 3400, "flow_m_per_s": 0.9,
+       "needs": [{"outdoor_c": -35, "supply_c": 124}, {"outdoor_c": 5, "supply_c": 70}]},
+      {"name": "Heights", "x_m": -4700, "y_m": 2900, "pipe_m": 7200, "flow_m_per_s": 0.6,
+       "needs": [{"outdoor_c": -35, "supply_c": 115}, {"outdoor_c": 5, "supply_c": 66}]}
+    ]
+  }
+  `
+
+test "a shortfall can have all three causes" with scenarios {
+  set_time_limit(120s)
+  expect_table(
+    slow_plant_json,
+    "--days 3 --seed 7 --forecast 2 --start 78.5",
+    """
+      Substation  Delay (min)  Hours short  Degree-hours  By ceiling  By start  By forecast  Worst (°C)  Worst hour
+      School               18            1          0.47        0.00      0.47         0.00        0.47  day 1 00:00
+      Harbor               63           39         88.02       11.97     70.13         5.92        6.76  day 1 01:00
+      Heights             200            5          1.48        0.00      0.28         1.20        0.51  day 1 20:00
+
+      Mean setting: 97.61 °C (best case 98.84 °C)
+
+      """,
+  )
+}
+
+test "without a start, nothing is put down to one" with scenarios {
+  set_time_limit(120s)
+  expect_table(
+    slow_plant_json,
+    "--days 3 --seed 7 --forecast 1",
+    """
+      Substation  Delay (min)  Hours short  Degree-hours  By ceiling  By start  By forecast  Worst (°C)  Worst hour
+      School               18            0          0.00        0.00      0.00         0.00        0.00  -
+      Harbor               63           46         77.97       11.97      0.00        66.00        4.46  day 1 19:00
+      Heights             200            8          7.58        0.00      0.00         7.58        1.51  day 1 20:00
+
+      Mean setting: 97.60 °C (best case 98.84 °C)
+
+      """,
+  )
+}
+
+test "with neither option, there are no causes and no means" with scenarios {
+  set_time_limit(120s)
+  expect_table(
+    slow_plant_json,
+    "--days 3 --seed 7",
+    """
+      Substation  Delay (min)  Hours short  Degree-hours  Worst (°C)  Worst hour
+      School               18            0          0.00        0.00  -
+      Harbor               63           16         11.97        1.52  day 2 05:00
+      Heights             200            0          0.00        0.00  -
+
+      """,
+  )
+}

@@ -1,5 +1,6 @@
 // The table of shortfalls that ends a trial.
 import unicode
+import ./schedule { Schedule }
 import ./trial { Causes, Trial, hour_label }
 import ./units { Degrees }
 
@@ -70,6 +71,7 @@ fn causes_of(trial: Trial, substation: Size) -> Causes {
   total
 }
 
+// With a handicap, it has a column for each cause, and the mean settings below it.
 pub fn shortfall_table(trial: Trial) -> Text {
   has_causes = not trial.handicap.is_empty()
   var headings: List<Text> = ["Substation", "Delay (min)", "Hours short", "Degree-hours"]
@@ -96,10 +98,21 @@ pub fn shortfall_table(trial: Trial) -> Text {
   }
 
   // Every column but the first and last holds numbers.
-  unicode.format_table(
-    rows,
-    [:left] + List<unicode.Align>.filled(headings.size - 2, :right) + [:left],
-  )
+  numbers = List<unicode.Align>.filled(headings.size - 2, :right)
+  text = unicode.format_table(rows, [:left] + numbers + [:left])
+  if not has_causes { return text }
+
+  (mean, best) = (mean_setting(trial.schedule), mean_setting(trial.best_case))
+  "{text}\nMean setting: {mean} °C (best case {best} °C)\n"
+}
+
+// Over the trial's own hours. A half goes to the warmer, which below zero isn't away from zero.
+fn mean_setting(schedule: Schedule) -> Degrees {
+  require schedule.lead_hours < schedule.settings.size
+
+  settings = schedule.settings[schedule.lead_hours..]
+  total = settings.sum(setting => setting.units)
+  Degrees.units((2 * total + settings.size).floor_div(2 * settings.size))
 }
 
 // A curve stays level past its coldest point, which may understate the need, and hide a shortfall.

@@ -25,15 +25,22 @@ test "the table adds up each substation's shortfalls" {
   ]
 }
 
-test "either option adds the causes, even if it changes nothing" {
-  expect shortfall_table(
-    plain_trial(-10, each(Handicap { forecast: 240 }, Handicap { start: 100 }))
-  ).lines()
-    == [
-      "Substation  Delay (min)  Hours short  Degree-hours  By ceiling  By start  By forecast  Worst (°C)  Worst hour",
-      "Mill                 10            0          0.00        0.00      0.00         0.00        0.00  -",
-      "Farm                150           10          5.34        5.34      0.00         0.00        0.75  day 1 03:00",
-    ]
+test "either option adds the causes and the means, even if it changes nothing" {
+  handicap = each(Handicap { forecast: 240 }, Handicap { start: 100 })
+  expect shortfall_table(plain_trial(-10, handicap)).lines() == [
+    "Substation  Delay (min)  Hours short  Degree-hours  By ceiling  By start  By forecast  Worst (°C)  Worst hour",
+    "Mill                 10            0          0.00        0.00      0.00         0.00        0.00  -",
+    "Farm                150           10          5.34        5.34      0.00         0.00        0.75  day 1 03:00",
+    "",
+    "Mean setting: 97.46 °C (best case 97.46 °C)",
+  ]
+}
+
+test "a mean leaves out the hours before the trial, and its halves go to the warmer" {
+  expect mean_setting(Schedule { lead_hours: 1, settings: [0, 80, 80.01] }) == 80.01
+  expect mean_setting(Schedule { lead_hours: 0, settings: [80, 80, 80.01] }) == 80
+  expect mean_setting(Schedule { lead_hours: 0, settings: [-5, -5.01] }) == -5
+  expect mean_setting(Schedule { lead_hours: 0, settings: [-5, -5.01, -5.01] }) == -5.01
 }
 
 // In hundredths of a degree. Only a need above the ceiling goes unmet, so this has no schedule.
