@@ -1,7 +1,7 @@
 // The plant, its pipes and the substations.
 import markup
 import /src/network { Network }
-import /src/trial { Trial }
+import /src/trial { Causes, Trial }
 import /src/weather { Place }
 import ./frame { Frame, Pixel, px }
 
@@ -42,7 +42,12 @@ pub fn draw(trial: Trial, frame: Frame, hour: Size) -> Html {
     at = frame.pixel_of(trial.network.place_of(substation))
     reading = trial.reading(index, hour)
     marker = marker_for(trial, index, hour)
-    tooltip = "{substation.name}: needs {reading.need} °C, receives {reading.received} °C"
+    var tooltip = "{substation.name}: needs {reading.need} °C, receives {reading.received} °C"
+    if marker is :underheated and not trial.handicap.is_empty() {
+      Causes { ceiling, start, forecast } = trial.causes(index, hour)
+      tooltip.add("; short by ceiling {ceiling} °C, by start {start} °C, by forecast {forecast} °C")
+    }
+
     edit layer = if marker is :underheated { underheated } else { supplied }
     layer.push(
       "<path class=\"{marker.name}\" d=\"{marker.outline(at)}\"><title>{tooltip}</title></path>\n"

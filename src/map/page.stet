@@ -1,5 +1,6 @@
 // One hour's SVG file.
 import markup
+import /src/control { Handicap }
 import /src/trial { Trial, hour_label }
 import /src/units { Degrees }
 import ./field
@@ -27,7 +28,8 @@ pub fn draw(trial: Trial, layout: Layout, hour: Size) -> Text uses nothing {
 
   title = "Cold snap trial, {hour_label(hour)}"
   setting = trial.schedule.setting_at(hour * 60)
-  summary = "Seed {trial.weather.seed} · plant set to {setting} °C · "
+  summary = "Seed {trial.weather.seed}{handicap_note(trial.handicap)} · "
+    + "plant set to {setting} °C · "
     + "{short.size} of {total.with_noun("substation", "substations")} underheated"
 
   // The markers come after all else on the map, so that nothing hides one.
@@ -45,6 +47,13 @@ pub fn draw(trial: Trial, layout: Layout, hour: Size) -> Text uses nothing {
 
     """
   svg.xml()
+}
+
+fn handicap_note(handicap: Handicap) -> Text {
+  var note = ""
+  if handicap.forecast is some(hours) { note.add(" · forecast {hours} h") }
+  if handicap.start is some(start) { note.add(" · start {start} °C") }
+  note
 }
 
 // The worst comes first.

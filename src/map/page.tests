@@ -40,9 +40,12 @@ test "any network within the ranges can be drawn" (
   drawn: [Substation; 2],
   climate: Climate,
   seed: u64,
+  asked: Handicap,
 ) {
   substations = List.filled_by(2, at => Substation { ..drawn[at], name: "S{at}" })
-  svg = page_of(Trial(Network { plant, substations, climate }, 1, seed), 23)
+  start = asked.start.map(start => min(max(start, plant.floor_c), plant.ceiling_c))
+  trial = Trial(Network { plant, substations, climate }, 1, seed, Handicap { ..asked, start })
+  svg = page_of(trial, 23)
   expect marked(svg, "underheated").size + marked(svg, "supplied").size == 2
   expect svg.contains(`class="band"`)
   expect not svg.lower_ascii().contains("nan") and not svg.lower_ascii().contains("inf")
@@ -62,6 +65,29 @@ test "the heading names the underheated, worst first" {
   network.plant.ceiling_c = 70
   expect page_of(Trial(network, 1, 7), 23).contains(">Short of heat: Farm, Mill<")
   expect not page_of(Trial(village(), 1, 7), 0).contains("Short of heat")
+}
+
+test "the heading names the forecast and the start, where given" {
+  (handicap, named) = each(
+    (Handicap {}, ""),
+    (Handicap { forecast: 0 }, " · forecast 0 h"),
+    (Handicap { start: 78.5 }, " · start 78.50 °C"),
+    (Handicap { forecast: 12, start: 70 }, " · forecast 12 h · start 70.00 °C"),
+  )
+  expect page_of(Trial(village(), 1, 7, handicap), 0).contains(">Seed 7{named} · plant set to ")
+}
+
+test "with a handicap, only an underheated marker's tooltip gives the causes" {
+  var network = village()
+  network.climate = Climate { mean_c: -14, daily_swing_c: 0, snap_depth_c: 0, local_spread_c: 0 }
+  svg = page_of(Trial(network, 1, 7, Handicap { start: 85 }), 0)
+  expect svg.contains("<title>Mill: needs 81.00 °C, receives 85.00 °C</title>")
+  expect svg.contains(
+    "<title>Farm: needs 104.00 °C, receives 85.00 °C; "
+      + "short by ceiling 4.00 °C, by start 15.00 °C, by forecast 0.00 °C</title>"
+  )
+  expect page_of(Trial(network, 1, 7), 0)
+    .contains("<title>Farm: needs 104.00 °C, receives 100.00 °C</title>")
 }
 
 test "names that don't fit in the heading are counted" {

@@ -39,11 +39,31 @@ fn Timeline.steps(self, temperatures: [Celsius], hour_width: F64) -> Text {
   path
 }
 
+// The line and its entry in the key. They're styled here and not in style.html, which is also part
+// of the maps that have no such line.
+fn Timeline.draw_best_case(self, settings: [Celsius], hour_width: F64) -> Html {
+  Area { left, top, .. } = chart_area
+  """
+    <g fill="none" stroke="#2f8fe0" stroke-width="4" stroke-opacity="0.55"><path class="best-case" d="M{left + 360.0} {top - 12.0}h20"/>
+    <path class="best-case" d="{@steps(settings, hour_width)}"/></g><text x="{left + 386.0}" y="{top - 8.0}">Best case setting</text>
+
+    """
+}
+
 pub fn Timeline.draw(self, trial: Trial, hour: Size) -> Html {
   first = hour - hour % most_hours
   count = min(most_hours, trial.hours - first)
   hour_width = chart_area.width / F64(min(most_hours, trial.hours))
   settings = List.filled_by(count, at => trial.schedule.setting_at((first + at) * 60))
+  best_case: Html = if trial.handicap.is_empty() {
+    ""
+  } else {
+    @draw_best_case(
+      List.filled_by(count, at => trial.best_case.setting_at((first + at) * 60)),
+      hour_width,
+    )
+  }
+
   Area { left, top, width, height } = chart_area
 
   var days = List<Html>()
@@ -64,7 +84,7 @@ pub fn Timeline.draw(self, trial: Trial, hour: Size) -> Html {
     <path class="limit" d="M{left} {floor_y}h{width}M{left} {ceiling_y}h{width}"/>
     <text class="note end" x="{left - 6.0}" y="{px(ceiling_y - 1.0)}">ceiling {plant.ceiling_c.text().without_trailing_zeros()}</text>
     <text class="note end" x="{left - 6.0}" y="{px(floor_y + 11.0)}">floor {plant.floor_c.text().without_trailing_zeros()}</text>
-    <path class="need" d="{@steps(@highest_needs[first..first + count], hour_width)}"/>
+    {best_case}<path class="need" d="{@steps(@highest_needs[first..first + count], hour_width)}"/>
     <path class="setting" d="{@steps(settings, hour_width)}"/>
 
     """

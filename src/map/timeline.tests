@@ -1,3 +1,4 @@
+import /src/control { Handicap }
 import /src/samples { village }
 
 test "the chart holds the plant's limits and the highest need of each hour" (seed: u64) {
@@ -21,4 +22,17 @@ test "a long trial shows the five days that the hour is in" {
   for day in 0..=9 {
     expect svg.text().contains(">day {day}<") == shown.contains("{day}")
   }
+}
+
+test "with a handicap, the chart also draws and names the best case" {
+  best = Trial(village(), 7, 1)
+  trial = Trial(village(), 7, 1, each(Handicap { forecast: 0 }, Handicap { start: 70 }))
+  hour = each(0, 120)
+  best_svg = Timeline.of(best).draw(best, hour).xml()
+  svg = Timeline.of(trial).draw(trial, hour).xml()
+
+  best_line = best_svg.lines().last() else panic("the setting is drawn last")
+  expect svg.contains(best_line.replace(`class="setting"`, `class="best-case"`))
+  expect svg.contains(">Best case setting<") and not best_svg.lower_ascii().contains("best")
+  if hour == 0 { expect not svg.contains(best_line) }
 }
