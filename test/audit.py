@@ -22,7 +22,12 @@ PLANT = {"x_m": 1500, "y_m": -700, "floor_c": FLOOR, "ceiling_c": CEILING, "ramp
 # In °C. The city's background is sampled about every 800 m, and is straight in between.
 BLUR = 0.2
 
-Marker = namedtuple("Marker", "need received is_marked at")
+TOOLTIP = (
+    r"(.*): needs (\S+) °C, receives (\S+) °C"
+    r"(?:; short by ceiling (\S+) °C, by start (\S+) °C, by forecast (\S+) °C)?"
+)
+
+Marker = namedtuple("Marker", "need received is_marked at causes")
 
 
 def invent_substation(rng, number, reach_east, reach_north):
@@ -43,6 +48,10 @@ def invent_substation(rng, number, reach_east, reach_north):
 
 def hour_label(hour):
     return f"day {hour // 24 + 1} {hour % 24:02}:00"
+
+
+def delay_of(substation):
+    return math.ceil(substation["pipe_m"] / Fraction(str(substation["flow_m_per_s"])) / 60)
 
 
 def numbers(text):
@@ -74,12 +83,12 @@ class Map:
         self.setting = Decimal(re.search(r"plant set to (\S+)", self.summary)[1])
         self.markers = {}
         for shape in self.find("path", "supplied") + self.find("path", "underheated"):
-            tooltip = re.fullmatch(r"(.*): needs (\S+) °C, receives (\S+) °C", shape[0].text)
-            name, need, received = tooltip.groups()
+            name, need, received, *causes = re.fullmatch(TOOLTIP, shape[0].text).groups()
             assert name not in self.markers
             is_marked = shape.get("class") == "underheated"
             at = center_of(shape.get("d"), is_marked)
-            self.markers[name] = Marker(Decimal(need), Decimal(received), is_marked, at)
+            causes = [Decimal(cause) for cause in causes if cause]
+            self.markers[name] = Marker(Decimal(need), Decimal(received), is_marked, at, causes)
         self.highest_need = max(marker.need for marker in self.markers.values())
 
     def find(self, tag, css_class):
@@ -102,7 +111,7 @@ def check_marks_and_table(maps, substations, table):
     assert any(row[2] == "0" for row in rows) and any(row[2] != "0" for row in rows)
     ties = 0
     for substation, row in zip(substations, rows):
-        delay = math.ceil(substation["pipe_m"] / Fraction(str(substation["flow_m_per_s"])) / 60)
+        delay = delay_of(substation)
         shortfalls = []
         for hour, each in enumerate(maps):
             marker = each.markers[substation["name"]]
@@ -110,6 +119,7 @@ def check_marks_and_table(maps, substations, table):
             if sent >= 0:  # No map gives a setting from before the trial.
                 assert marker.received == min(maps[at // 60].setting for at in range(sent, sent + 60))
             assert marker.is_marked == (marker.received < marker.need) == (marker.need > CEILING)
+            assert not marker.causes
             shortfalls.append(marker.need - marker.received if marker.is_marked else 0)
 
         worst = max(shortfalls)
@@ -238,7 +248,7 @@ def check_background(each, substations):
     return len(seen)
 
 
-def check_chart(maps, hour):
+def check_chart(maps, hour, best_case=None):
     """Reads the chart by its own day names and limit lines, and compares it with those hours' maps."""
     each = maps[hour]
     lines = each.find("path", "grid")
@@ -265,10 +275,11 @@ def check_chart(maps, hour):
     assert is_near((float(now.get("x")), float(now.get("width"))), (x_of(hour), hour_width), 0.06)
 
     shown = maps[first : days[-1] * 24]
-    for css_class, temperatures in [
-        ("setting", [other.setting for other in shown]),
-        ("need", [other.highest_need for other in shown]),
-    ]:
+    curves = {"setting": [other.setting for other in shown], "need": [other.highest_need for other in shown]}
+    assert len(each.find("path", "best-case")) == (2 if best_case else 0)
+    if best_case:
+        curves["best-case"] = [other.setting for other in best_case[first : days[-1] * 24]]
+    for css_class, temperatures in curves.items():
         path = each.find("path", css_class)[-1].get("d")  # The first is in the chart's key.
         assert re.fullmatch(r"M[\d.]+ [\d.]+(V[\d.]+H[\d.]+)+", path)
         start, *steps = points(path)
@@ -278,12 +289,92 @@ def check_chart(maps, hour):
             assert is_near(step, (y_of(temperature), x_of(when + 1)), 0.17), (css_class, hour, when)
 
 
-def run(days, folder):
-    command = [os.environ["PROGRAM"], "network.json", f"--days={days}", "--seed=3", "--out", folder]
+def model_settings(best_case, substations, forecast, start):
+    """The plant's choice for each hour, also before the trial, from the needs that the maps give."""
+    hours = len(best_case)
+    legs = [
+        (travel, [min(each.markers[one["name"]].need, CEILING) for each in best_case])
+        for one in substations
+        for travel in {delay_of(one) // 60, math.ceil(delay_of(one) / 60)}
+    ]
+    settings, setting = {}, start
+    for now in range(-max(travel for travel, _ in legs), hours):
+        if start is None or now >= 0:
+            last_known = hours if forecast is None else max(now + forecast, 0)
+            reach = int((CEILING - FLOOR) / RAMP) + 1  # Any later need can be met from the floor.
+            aim = max([FLOOR] + [
+                needs[min(hour, last_known)] - (hour - travel - now) * RAMP
+                for travel, needs in legs
+                for hour in range(max(now + travel, 0), min(now + travel + reach, hours))
+            ])
+            setting = aim if setting is None else min(max(aim, setting - RAMP), setting + RAMP)
+        settings[now] = setting
+    return settings
+
+
+def mean_setting(maps):
+    return Decimal(math.floor(sum(Fraction(each.setting) for each in maps) * 100 / len(maps) + Fraction(1, 2))) / 100
+
+
+def check_causes_and_table(maps, substations, table, schedules):
+    """The schedules are those with neither option, with the start alone, and with all that was given."""
+    rows = [line.split(maxsplit=8) for line in table.splitlines()[1:-2]]
+    for substation, row in zip(substations, rows, strict=True):
+        delay = delay_of(substation)
+        shortfalls, all_causes = [], []
+        for hour, each in enumerate(maps):
+            marker = each.markers[substation["name"]]
+            sent = {(hour * 60 + minute - delay) // 60 for minute in (0, 59)}
+            received = [min(settings[at] for at in sent) for settings in schedules]
+            at_best, from_start, in_all = (max(marker.need - water, 0) for water in received)
+            causes = [at_best, from_start - at_best, in_all - from_start]
+            assert marker.received == received[-1] and marker.is_marked == (in_all > 0)
+            assert min(causes) >= 0 and marker.causes == (causes if marker.is_marked else [])
+            shortfalls.append(in_all)
+            all_causes.append(causes)
+
+        worst = max(shortfalls)
+        assert row == [
+            substation["name"],
+            str(delay),
+            str(sum(shortfall > 0 for shortfall in shortfalls)),
+            f"{sum(shortfalls):.2f}",
+            *(f"{sum(column):.2f}" for column in zip(*all_causes)),
+            f"{worst:.2f}",
+            hour_label(shortfalls.index(worst)) if worst else "-",
+        ], row
+
+    return [any(row[column] != "0.00" for row in rows) for column in (4, 5, 6)]
+
+
+def audit_handicap(best_case, substations, names, forecast, start):
+    options = [f"--{name}={value}" for name, value in [("forecast", forecast), ("start", start)] if value is not None]
+    folder = f"{len(substations)}{''.join(options)}"
+    table = run(len(names) // 24, folder, *options)
+    maps = [Map(f"{folder}/{name}") for name in names]
+    check_schedule(maps)
+
+    schedules = [model_settings(best_case, substations, *given) for given in [(None, None), (None, start), (forecast, start)]]
+    for hour, (each, best) in enumerate(zip(maps, best_case)):
+        assert (best.setting, each.setting) == (schedules[0][hour], schedules[2][hour])
+        assert all(marker.need == best.markers[name].need for name, marker in each.markers.items())
+        assert (f" · forecast {forecast} h" in each.summary) == (forecast is not None)
+        assert (f" · start {start} °C" in each.summary) == (start is not None)
+        check_heading(each, hour)
+        check_labels(each, substations)
+        check_chart(maps, hour, best_case)
+
+    causes_seen = check_causes_and_table(maps, substations, table, schedules)
+    assert causes_seen == [True, start is not None, forecast is not None]
+    assert table.endswith(f"\n\nMean setting: {mean_setting(maps):.2f} °C (best case {mean_setting(best_case):.2f} °C)\n")
+
+
+def run(days, folder, *options):
+    command = [os.environ["PROGRAM"], "network.json", f"--days={days}", "--seed=3", "--out", folder, *options]
     return subprocess.run(command, check=True, capture_output=True, encoding="utf-8").stdout
 
 
-def audit(folder, count, days, reach_east, reach_north):
+def audit(folder, count, days, reach_east, reach_north, handicaps):
     rng = random.Random(1)
     substations = [invent_substation(rng, number, reach_east, reach_north) for number in range(count)]
     with open("network.json", "w") as file:
@@ -309,7 +400,10 @@ def audit(folder, count, days, reach_east, reach_north):
     colors = [check_background(each, substations[hour % turns :: turns]) for hour, each in enumerate(maps)]
     assert min(colors) >= 1 and max(colors) >= 3
 
+    for forecast, start in handicaps:
+        audit_handicap(maps, substations, names, forecast, start)
+
 
 # The city is crowded, and its last chart is only part full. The valley is wide, and has one chart.
-audit("city", count=300, days=12, reach_east=9000, reach_north=9000)
-audit("valley", count=9, days=2, reach_east=4000, reach_north=900)
+audit("city", count=300, days=12, reach_east=9000, reach_north=9000, handicaps=[(3, Decimal("81.25"))])
+audit("valley", count=9, days=2, reach_east=4000, reach_north=900, handicaps=[(0, None), (None, Decimal("75.00"))])
