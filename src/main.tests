@@ -1,4 +1,6 @@
 // These tests run the real main on a simulated machine.
+import codec
+import sha256
 import server/scenarios { CommandResult, check_concurrent, read_file, run_command, write_file }
 import ./map/page
 import ./samples { village, village_json }
@@ -51,6 +53,22 @@ test "the example in README.md gives the table that it shows" with scenarios {
     ]
 
     expect read_file("maps/day-005-hour-23.svg") is not none
+  })
+}
+
+// The digest is from the last version that had neither option.
+test "with neither option, the table and maps are byte for byte what they were" with scenarios {
+  set_time_limit(120s)
+  with_tool(() => {
+    write_file("town.json", town_json)
+    var output = run_command("town.json --days 5 --seed 7 --out maps").stdout
+    for hour in 0..120 {
+      path = "maps/day-00{hour / 24 + 1}-hour-{(hour % 24).zero_pad(2)}.svg"
+      output.add(read_file(path) else panic("each hour has a map"))
+    }
+
+    expect codec.hex(sha256.sha256(output))
+      == "c0922e43e63c91dd76ab43c198afcecd1057cc3f2298bf2fa4a63c2b7f572eee"
   })
 }
 
