@@ -1,6 +1,8 @@
 // A plant that chooses its setting afresh each hour, from what it knows by then.
+part proofs/control
+
 import ./network { Plant }
-import ./schedule { Load, Schedule, lead_hours_for }
+import ./schedule { Load, Schedule, lead_hours_for, obeys_ramp, stays_in_range }
 import ./units { Celsius, Difference }
 
 // How many hours ahead the plant knows its needs.
@@ -17,10 +19,111 @@ pub fn Handicap.suits(self, plant: Plant) -> Bool {
   plant.floor_c <= start <= plant.ceiling_c
 }
 
+// The last of the trial's hours that the plant knows as it chooses for `hour`.
+pub spec fn last_known(forecast: Forecast?, hour: Int, hours: Int) -> Int {
+  ahead = forecast else return hours - 1
+  if hour + ahead < 0 { 0 } else { min(hour + ahead, hours - 1) }
+}
+
+// The place in the schedule of the water that arrives in this minute of the trial.
+pub spec fn sent_at(lead_hours: Int, load: Load, minute: Int) -> Int {
+  (lead_hours * 60 + minute - load.delay) / 60
+}
+
+// In hundredths of a degree, a need as the plant counts it.
+pub spec fn wanted(plant: Plant, load: Load, hour: Int) -> Int {
+  if 0 <= hour < load.needs.size { min(load.needs[hour].units, plant.ceiling_c.units) } else { 0 }
+}
+
+// In hundredths of a degree, where the plant gets to by ramping up for so many hours.
+pub spec fn ramped(plant: Plant, setting: Int, hours: Int) -> Int {
+  setting + hours * plant.ramp_c_per_hour.units
+}
+
+// From this setting, the plant could ramp to every known or expected need whose water leaves `now`
+// or later.
+pub spec fn could_meet(
+  plant: Plant,
+  loads: [Load],
+  lead_hours: Int,
+  last: Int,
+  now: Int,
+  setting: Int,
+) -> Bool {
+  every load in loads {
+    every minute in 0..load.needs.size * 60 {
+      if sent_at(lead_hours, load, minute) >= now {
+        ramped(plant, setting, sent_at(lead_hours, load, minute) - now)
+          >= wanted(plant, load, min(minute / 60, last))
+      }
+    }
+  }
+}
+
+// The setting that a choice has to stay within the ramp limit of, if there is one.
+pub spec fn held_before(settings: [Celsius], at: Int, start: Celsius?) -> Celsius? {
+  if 0 < at <= settings.size { settings[at - 1] } else { start }
+}
+
+// The setting is the coolest that could meet the needs, or as near to it as the ramp limit allows.
+pub spec fn is_chosen(
+  plant: Plant,
+  loads: [Load],
+  lead_hours: Int,
+  last: Int,
+  now: Int,
+  previous: Celsius?,
+  setting: Int,
+) -> Bool {
+  ramp = plant.ramp_c_per_hour.units
+  is_enough = could_meet(plant, loads, lead_hours, last, now, setting)
+  is_needed = setting == plant.floor_c.units
+    or not could_meet(plant, loads, lead_hours, last, now, setting - 1)
+  match previous {
+    none => is_enough and is_needed
+    some(from) => from.units - ramp <= setting <= from.units + ramp
+      and (is_enough or setting == from.units + ramp)
+      and (is_needed or setting == from.units - ramp)
+  }
+}
+
+// The plant holds its start until the trial begins, and every other setting is chosen in its hour.
+pub spec fn is_steered(
+  schedule: Schedule,
+  plant: Plant,
+  loads: [Load],
+  hours: Int,
+  handicap: Handicap,
+) -> Bool {
+  Schedule { lead_hours, settings } = schedule
+  hours > 0
+    and settings.size == lead_hours + hours
+    and stays_in_range(settings, plant)
+    and (every load in loads { load.needs.size == hours and load.delay <= lead_hours * 60 })
+    and every at in 0..settings.size {
+      if at < lead_hours and handicap.start is some(start) {
+        settings[at] == start
+      } else {
+        is_chosen(
+          plant,
+          loads,
+          lead_hours,
+          last_known(handicap.forecast, at - lead_hours, hours),
+          at,
+          held_before(settings, at, handicap.start),
+          settings[at].units,
+        )
+      }
+    }
+}
+
 // Returns the settings that the plant chooses, hour by hour.
 pub fn steer(plant: Plant, loads: [Load], hours: Size, handicap: Handicap) -> Schedule {
   require hours > 0 and handicap.suits(plant)
   require every load in loads { load.needs.size == hours }
+  claim is_steered(result, plant, loads, hours, handicap)
+  claim obeys_ramp(result.settings, plant.ramp_c_per_hour)
+  claim result.starts_just_in_time(loads)
 
   lead_hours = lead_hours_for(loads)
   aims = aims_for(plant, loads, lead_hours, hours, handicap.forecast)
@@ -32,7 +135,35 @@ pub fn steer(plant: Plant, loads: [Load], hours: Size, handicap: Handicap) -> Sc
 
   var previous = handicap.start
   for at in settings.size..aims.size {
+    invariant settings.size == at and previous == held_before(settings, at, handicap.start)
+    invariant stays_in_range(settings, plant)
+    invariant obeys_ramp(settings, plant.ramp_c_per_hour)
+    invariant every done in 0..at {
+      if done < lead_hours and handicap.start is some(start) {
+        settings[done] == start
+      } else {
+        is_chosen(
+          plant,
+          loads,
+          lead_hours,
+          last_known(handicap.forecast, done - lead_hours, hours),
+          done,
+          held_before(settings, done, handicap.start),
+          settings[done].units,
+        )
+      }
+    }
+
     setting = move_toward(aims[at], previous, plant.ramp_c_per_hour)
+    proof nearest_is_chosen(
+      plant,
+      loads,
+      lead_hours,
+      last_known(handicap.forecast, at - lead_hours, hours),
+      at,
+      aims[at],
+      previous,
+    )
     settings.push(setting)
     previous = setting
   }
@@ -61,38 +192,144 @@ fn aims_for(
   hours: Size,
   forecast: Forecast?,
 ) -> List<Celsius> {
+  proved require hours > 0
+  proved require every load in loads { load.needs.size == hours and load.delay <= lead_hours * 60 }
+  claim result.size == lead_hours + hours and stays_in_range(result, plant)
+  claim every at in 0..result.size {
+    is_chosen(
+      plant,
+      loads,
+      lead_hours,
+      last_known(forecast, at - lead_hours, hours),
+      at,
+      none,
+      result[at].units,
+    )
+  }
+
   // For this hour and each later one, what the aim would be if only the known needs counted.
   var outlook = List<Celsius>.filled(lead_hours + hours, plant.floor_c)
   var known: Size = 0, aims = List<Celsius>()
   for now in 0..lead_hours + hours {
+    invariant known <= last_known(forecast, now - lead_hours, hours) + 1
+    invariant outlook.size == lead_hours + hours and stays_in_range(outlook, plant)
+    invariant every load in loads { covers(outlook, plant, load, lead_hours, known) }
+    invariant is_all_called_for(outlook, plant, loads, lead_hours, known)
+    invariant is_climbable(outlook, plant, now)
+    invariant aims.size == now and stays_in_range(aims, plant)
+    invariant every at in 0..now {
+      is_chosen(
+        plant,
+        loads,
+        lead_hours,
+        last_known(forecast, at - lead_hours, hours),
+        at,
+        none,
+        aims[at].units,
+      )
+    }
+
     known_now = hours_known(forecast, now - lead_hours, hours)
     if known_now > known {
-      for load in loads {
-        for hour in known..known_now { learn(edit outlook, plant, load, lead_hours, hour) }
-      }
-
-      heat_early(edit outlook, plant.ramp_c_per_hour, now, lead_hours + known_now)
+      learn(edit outlook, plant, loads, lead_hours, known, known_now)
+      spec learned = outlook
+      heat_early(edit outlook, plant, now, lead_hours + known_now)
+      proof early_heat_is_called_for(learned, outlook, plant, loads, lead_hours, known_now, 0)
       known = known_now
     }
 
-    aims.push(max(outlook[now], expected_now(plant, loads, now - lead_hours, known)))
+    expected = expected_now(plant, loads, now - lead_hours, known)
+    proof outlook_gives_aim(outlook, plant, loads, lead_hours, known, now, expected)
+    aims.push(max(outlook[now], expected))
   }
 
   aims
 }
 
-// Raises the one or two hours in which the water for this hour's need leaves the plant.
-fn learn(edit outlook: List<Celsius>, plant: Plant, load: Load, lead_hours: Size, hour: Size) {
-  wanted = min(load.needs[hour], plant.ceiling_c)
-  first = lead_hours + hour - load.delay.ceil_div(60)
-  last = lead_hours + hour - load.delay / 60
-  outlook[first] = max(outlook[first], wanted)
-  outlook[last] = max(outlook[last], wanted)
+// Takes in the needs of the hours from `known` up to `known_now`.
+fn learn(
+  edit outlook: List<Celsius>,
+  plant: Plant,
+  loads: [Load],
+  lead_hours: Size,
+  known: Size,
+  known_now: Size,
+) {
+  proved require known <= known_now and stays_in_range(outlook, plant)
+  proved require every load in loads {
+    known_now <= load.needs.size and load.delay <= lead_hours * 60
+  }
+
+  proved require lead_hours + known_now <= outlook.size
+  proved require every load in loads { covers(outlook, plant, load, lead_hours, known) }
+  proved require is_all_called_for(outlook, plant, loads, lead_hours, known)
+  claim outlook.size == (old outlook).size and stays_in_range(outlook, plant)
+  claim every load in loads { covers(outlook, plant, load, lead_hours, known_now) }
+  claim is_all_called_for(outlook, plant, loads, lead_hours, known_now)
+
+  for index, load in loads {
+    invariant outlook.size == (old outlook).size and stays_in_range(outlook, plant)
+    invariant every other in loads { covers(outlook, plant, other, lead_hours, known) }
+    invariant every done in 0..index { covers(outlook, plant, loads[done], lead_hours, known_now) }
+    invariant is_all_called_for(outlook, plant, loads, lead_hours, known_now)
+
+    raise_for_hours(edit outlook, plant, load, lead_hours, known, known_now)
+  }
+}
+
+// Raises the one or two hours in which the water for each of these needs leaves the plant.
+fn raise_for_hours(
+  edit outlook: List<Celsius>,
+  plant: Plant,
+  load: Load,
+  lead_hours: Size,
+  from: Size,
+  end: Size,
+) {
+  proved require from <= end <= load.needs.size and load.delay <= lead_hours * 60
+  proved require lead_hours + end <= outlook.size and covers(outlook, plant, load, lead_hours, from)
+  claim outlook.size == (old outlook).size and covers(outlook, plant, load, lead_hours, end)
+  claim every at in 0..outlook.size {
+    outlook[at] == (old outlook)[at]
+      or (old outlook)[at] < outlook[at] <= plant.ceiling_c
+        and calls_for(plant, load, lead_hours, end, at, outlook[at].units)
+  }
+
+  for hour in from..end {
+    invariant outlook.size == (old outlook).size and covers(outlook, plant, load, lead_hours, hour)
+    invariant every at in 0..outlook.size {
+      outlook[at] == (old outlook)[at]
+        or (old outlook)[at] < outlook[at] <= plant.ceiling_c
+          and calls_for(plant, load, lead_hours, end, at, outlook[at].units)
+    }
+
+    need = min(load.needs[hour], plant.ceiling_c)
+    first = lead_hours + hour - load.delay.ceil_div(60)
+    last = lead_hours + hour - load.delay / 60
+    prove first == sent_at(lead_hours, load, hour * 60)
+    prove last == sent_at(lead_hours, load, hour * 60 + 59)
+    prove calls_for(plant, load, lead_hours, end, first, need.units)
+    prove calls_for(plant, load, lead_hours, end, last, need.units)
+    outlook[first] = max(outlook[first], need)
+    outlook[last] = max(outlook[last], need)
+  }
 }
 
 // Raises each hour from `now` up to `end`, so that the ramp can reach the next one from it.
-fn heat_early(edit outlook: List<Celsius>, ramp: Difference, now: Size, end: Size) {
+fn heat_early(edit outlook: List<Celsius>, plant: Plant, now: Size, end: Size) {
+  proved require end <= outlook.size and stays_in_range(outlook, plant)
+  proved require every at in end..outlook.size { outlook[at] == plant.floor_c }
+  claim outlook.size == (old outlook).size and stays_in_range(outlook, plant)
+  claim is_climbable(outlook, plant, now)
+  claim is_raised_for_ramp(old outlook, outlook, plant)
+
+  ramp = plant.ramp_c_per_hour
   for at in reverse now + 1..end {
+    invariant is_raised_for_ramp(old outlook, outlook, plant) and stays_in_range(outlook, plant)
+    invariant every left in 0..at - 1 { outlook[left] == (old outlook)[left] }
+    invariant every later in end..outlook.size { outlook[later] == plant.floor_c }
+    invariant every done in max(at, 1)..outlook.size { outlook[done] - outlook[done - 1] <= ramp }
+
     if outlook[at - 1] < outlook[at] - ramp { outlook[at - 1] = outlook[at] - ramp }
   }
 }
@@ -100,6 +337,10 @@ fn heat_early(edit outlook: List<Celsius>, ramp: Difference, now: Size, end: Siz
 // The setting that's called for by water that leaves in `hour` and arrives past the forecast. Water
 // that leaves later is expected to meet the same need, so it can't raise the aim any further.
 fn expected_now(plant: Plant, loads: [Load], hour: Int, known: Size) -> Celsius {
+  proved require known > 0 and every load in loads { known <= load.needs.size }
+  claim plant.floor_c <= result <= plant.ceiling_c
+  claim is_highest_expected(plant, loads, hour, known, result)
+
   var highest = plant.floor_c
   for load in loads {
     first_arrival = hour + load.delay / 60

@@ -60,6 +60,9 @@ pub spec fn Schedule.starts_just_in_time(self, loads: [Load]) -> Bool {
 
 // The whole hours that it takes to fill the longest pipe.
 pub fn lead_hours_for(loads: [Load]) -> Size {
+  claim every load in loads { load.delay <= result * 60 }
+  claim result == 0 or any load in loads { load.delay > (result - 1) * 60 }
+
   var lead_hours: Size = 0
   for load in loads { lead_hours = max(lead_hours, load.delay.ceil_div(60)) }
   lead_hours

@@ -1,5 +1,5 @@
 // One trial: a network, its invented weather, the plant's schedule, and what each substation gets.
-import ./control { Handicap, steer }
+import ./control { Handicap, is_steered, steer }
 import ./curve
 import ./network { Network, Substation }
 import ./schedule { Load, Schedule, obeys_ramp, plan, serves, stays_in_range }
@@ -37,7 +37,11 @@ pub type Trial {
   claim obeys_ramp(@schedule.settings, @network.plant.ramp_c_per_hour)
   claim @schedule.lead_hours == @best_case.lead_hours
   claim @schedule.settings.size == @schedule.lead_hours + @hours
-  claim if @handicap.is_empty() { @schedule == @best_case }
+  claim if @handicap.is_empty() {
+    @schedule == @best_case
+  } else {
+    is_steered(@schedule, @network.plant, @loads, @hours, @handicap)
+  }
 
   claim stays_in_range(@best_case.settings, @network.plant)
   claim obeys_ramp(@best_case.settings, @network.plant.ramp_c_per_hour)
