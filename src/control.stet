@@ -117,12 +117,118 @@ pub spec fn is_steered(
     }
 }
 
+// Every pipe is full of the start, and the first choice is within the ramp limit of it.
+pub spec fn starts_from(schedule: Schedule, plant: Plant, start: Celsius) -> Bool {
+  Schedule { lead_hours, settings } = schedule
+  lead_hours < settings.size
+    and -plant.ramp_c_per_hour <= settings[lead_hours] - start <= plant.ramp_c_per_hour
+    and every at in 0..lead_hours { settings[at] == start }
+}
+
+pub spec fn keeps_limits(schedule: Schedule, plant: Plant, start: Celsius?) -> Bool {
+  stays_in_range(schedule.settings, plant)
+    and obeys_ramp(schedule.settings, plant.ramp_c_per_hour)
+    and if start is some(held) { starts_from(schedule, plant, held) }
+}
+
+// If two trials have the same needs as far as the plant knows them `now`, then whatever comes
+// later, it has made the same choices up to and including this one.
+pub proof fn unknown_weather_is_ignored(
+  one: Schedule,
+  other: Schedule,
+  plant: Plant,
+  loads: [Load],
+  other_loads: [Load],
+  hours: Size,
+  handicap: Handicap,
+  now: Size,
+) {
+  require is_steered(one, plant, loads, hours, handicap) and one.starts_just_in_time(loads)
+  require is_steered(other, plant, other_loads, hours, handicap)
+    and other.starts_just_in_time(other_loads)
+  require now < one.settings.size
+  require are_alike_until(
+    loads,
+    other_loads,
+    last_known(handicap.forecast, now - one.lead_hours, hours),
+  )
+  claim one.lead_hours == other.lead_hours
+  claim every at in 0..=now { one.settings[at] == other.settings[at] }
+
+  prove one.lead_hours == other.lead_hours
+
+  last = last_known(handicap.forecast, now - one.lead_hours, hours)
+  if now > 0 {
+    unknown_weather_is_ignored(one, other, plant, loads, other_loads, hours, handicap, now - 1)
+  }
+
+  alike_needs_are_met_alike(
+    plant,
+    loads,
+    other_loads,
+    one.lead_hours,
+    last,
+    now,
+    one.settings[now].units,
+    other.settings[now].units - 1,
+  )
+  alike_needs_are_met_alike(
+    plant,
+    other_loads,
+    loads,
+    one.lead_hours,
+    last,
+    now,
+    other.settings[now].units,
+    one.settings[now].units - 1,
+  )
+  prove one.settings[now] == other.settings[now]
+}
+
+pub spec fn are_alike_until(loads: [Load], others: [Load], last: Int) -> Bool {
+  loads.size == others.size and every at in 0..loads.size {
+    loads[at].delay == others[at].delay
+      and loads[at].needs.size == others[at].needs.size
+      and every hour in 0..min(last + 1, loads[at].needs.size) {
+        loads[at].needs[hour] == others[at].needs[hour]
+      }
+  }
+}
+
+// Take any need that the plant knows `now`, and any rival that takes over then and keeps the same
+// limits. The plant meets that need, or sends water at least as hot as the rival's.
+pub proof fn known_need_is_not_missed(
+  schedule: Schedule,
+  rival: Schedule,
+  plant: Plant,
+  loads: [Load],
+  hours: Size,
+  handicap: Handicap,
+  now: Size,
+  substation: Size,
+  minute: Size,
+) {
+  require is_steered(schedule, plant, loads, hours, handicap)
+  require rival.lead_hours == schedule.lead_hours and rival.settings.size == schedule.settings.size
+  require keeps_limits(rival, plant, handicap.start) and now < rival.settings.size
+  require every at in 0..now { rival.settings[at] == schedule.settings[at] }
+  require substation < loads.size
+  require minute / 60 <= last_known(handicap.forecast, now - schedule.lead_hours, hours)
+  claim schedule.sent_for(loads[substation], minute)
+    >= min(loads[substation].needs[minute / 60], rival.sent_for(loads[substation], minute))
+
+  sent = sent_at(schedule.lead_hours, loads[substation], minute)
+  if sent >= now {
+    keeps_pace(schedule, rival, plant, loads, hours, handicap, now, substation, minute, sent)
+  }
+}
+
 // Returns the settings that the plant chooses, hour by hour.
 pub fn steer(plant: Plant, loads: [Load], hours: Size, handicap: Handicap) -> Schedule {
   require hours > 0 and handicap.suits(plant)
   require every load in loads { load.needs.size == hours }
   claim is_steered(result, plant, loads, hours, handicap)
-  claim obeys_ramp(result.settings, plant.ramp_c_per_hour)
+  claim keeps_limits(result, plant, handicap.start)
   claim result.starts_just_in_time(loads)
 
   lead_hours = lead_hours_for(loads)

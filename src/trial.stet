@@ -1,5 +1,5 @@
 // One trial: a network, its invented weather, the plant's schedule, and what each substation gets.
-import ./control { Handicap, is_steered, steer }
+import ./control { Handicap, is_steered, keeps_limits, steer }
 import ./curve
 import ./network { Network, Substation }
 import ./schedule { Load, Schedule, obeys_ramp, plan, serves, stays_in_range }
@@ -33,8 +33,7 @@ pub type Trial {
     }
   }
 
-  claim stays_in_range(@schedule.settings, @network.plant)
-  claim obeys_ramp(@schedule.settings, @network.plant.ramp_c_per_hour)
+  claim keeps_limits(@schedule, @network.plant, @handicap.start)
   claim @schedule.lead_hours == @best_case.lead_hours
   claim @schedule.settings.size == @schedule.lead_hours + @hours
   claim if @handicap.is_empty() {

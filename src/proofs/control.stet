@@ -218,3 +218,60 @@ proof fn nearest_is_chosen(
   hotter_could_meet(plant, loads, lead_hours, last, now, aim.units, setting)
   hotter_could_meet(plant, loads, lead_hours, last, now, setting - 1, aim.units - 1)
 }
+
+proof fn alike_needs_are_met_alike(
+  plant: Plant,
+  loads: [Load],
+  others: [Load],
+  lead_hours: Int,
+  last: Int,
+  now: Int,
+  cooler: Int,
+  hotter: Int,
+) {
+  require are_alike_until(loads, others, last)
+  claim if cooler <= hotter and could_meet(plant, loads, lead_hours, last, now, cooler) {
+    could_meet(plant, others, lead_hours, last, now, hotter)
+  }
+
+  prove every at in 0..loads.size {
+    every minute in 0..loads[at].needs.size * 60 {
+      wanted(plant, loads[at], min(minute / 60, last))
+          == wanted(plant, others[at], min(minute / 60, last))
+        and sent_at(lead_hours, loads[at], minute) == sent_at(lead_hours, others[at], minute)
+    }
+  }
+}
+
+// In each hour until a known need's water leaves, the plant can still reach that need, or it has
+// ramped up as fast as any rival.
+proof fn keeps_pace(
+  schedule: Schedule,
+  rival: Schedule,
+  plant: Plant,
+  loads: [Load],
+  hours: Size,
+  handicap: Handicap,
+  now: Size,
+  substation: Size,
+  minute: Size,
+  at: Int,
+) {
+  require is_steered(schedule, plant, loads, hours, handicap)
+  require rival.lead_hours == schedule.lead_hours and rival.settings.size == schedule.settings.size
+  require keeps_limits(rival, plant, handicap.start) and now < rival.settings.size
+  require every earlier in 0..now { rival.settings[earlier] == schedule.settings[earlier] }
+  require substation < loads.size
+  require minute / 60 <= last_known(handicap.forecast, now - schedule.lead_hours, hours)
+  require now <= at <= sent_at(schedule.lead_hours, loads[substation], minute)
+  claim schedule.settings[at] >= rival.settings[at]
+    or ramped(
+      plant,
+      schedule.settings[at].units,
+      sent_at(schedule.lead_hours, loads[substation], minute) - at,
+    ) >= wanted(plant, loads[substation], minute / 60)
+
+  if at > now {
+    keeps_pace(schedule, rival, plant, loads, hours, handicap, now, substation, minute, at - 1)
+  }
+}
