@@ -2,7 +2,7 @@
 import unicode
 import ./schedule { Schedule }
 import ./trial { Causes, Trial, hour_label }
-import ./units { Degrees }
+import ./units { Celsius, Degrees }
 
 // One substation's shortfalls over the whole trial.
 data Tally {
@@ -59,6 +59,15 @@ fn tally_of(trial: Trial, substation: Size) -> Tally {
 
 fn causes_of(trial: Trial, substation: Size) -> Causes {
   require substation < trial.loads.size
+  claim result.ceiling.units
+    == range_list(0, trial.hours).sum(hour => trial.causes(substation, hour).ceiling.units)
+  claim result.start.units
+    == range_list(0, trial.hours).sum(hour => trial.causes(substation, hour).start.units)
+  claim result.forecast.units
+    == range_list(0, trial.hours).sum(hour => trial.causes(substation, hour).forecast.units)
+  claim result.ceiling >= 0 and result.start >= 0 and result.forecast >= 0
+  claim result.ceiling.units + result.start.units + result.forecast.units
+    == range_list(0, trial.hours).sum(hour => shortfall_in(trial, substation, hour).units)
 
   var total = Causes {}
   for hour in 0..trial.hours {
@@ -106,9 +115,17 @@ pub fn shortfall_table(trial: Trial) -> Text {
   "{text}\nMean setting: {mean} °C (best case {best} °C)\n"
 }
 
+// The exact mean is at most half a hundredth below this, and less than half a hundredth above it.
+spec fn is_rounded_mean(hundredths: Int, settings: [Celsius]) -> Bool {
+  (2 * hundredths - 1) * settings.size
+    <= 2 * settings.sum(setting => setting.units)
+    < (2 * hundredths + 1) * settings.size
+}
+
 // Over the trial's own hours. A half goes to the warmer, which below zero isn't away from zero.
 fn mean_setting(schedule: Schedule) -> Degrees {
   require schedule.lead_hours < schedule.settings.size
+  claim is_rounded_mean(result.units, schedule.settings[schedule.lead_hours..])
 
   settings = schedule.settings[schedule.lead_hours..]
   total = settings.sum(setting => setting.units)

@@ -1,5 +1,5 @@
 // One trial: a network, its invented weather, the plant's schedule, and what each substation gets.
-import ./control { Handicap, is_steered, keeps_limits, steer }
+import ./control { Handicap, is_steered, keeps_limits, known_need_is_not_missed, steer }
 import ./curve
 import ./network { Network, Substation }
 import ./schedule { Load, Schedule, obeys_ramp, plan, serves, stays_in_range }
@@ -41,6 +41,14 @@ pub type Trial {
   } else {
     is_steered(@schedule, @network.plant, @loads, @hours, @handicap)
   }
+
+  claim if @handicap.start is none {
+    @start_alone == @best_case
+  } else {
+    is_steered(@start_alone, @network.plant, @loads, @hours, Handicap { start: @handicap.start })
+  }
+  claim @start_alone.lead_hours == @best_case.lead_hours
+  claim if @handicap.forecast is none { @schedule == @start_alone }
 
   claim stays_in_range(@best_case.settings, @network.plant)
   claim obeys_ramp(@best_case.settings, @network.plant.ramp_c_per_hour)
@@ -147,6 +155,33 @@ pub fn Trial.reading(self, substation: Size, hour: Size) -> Reading {
 
 pub fn Trial.causes(self, substation: Size, hour: Size) -> Causes {
   require substation < @loads.size and hour < @hours
+  claim result.ceiling >= 0 and result.start >= 0 and result.forecast >= 0
+  claim result.ceiling + result.start + result.forecast == @reading(substation, hour).shortfall()
+  claim result.ceiling == max(@loads[substation].needs[hour] - @network.plant.ceiling_c, 0)
+  claim result.ceiling + result.start
+    == read_hour(@start_alone, @loads[substation], hour).shortfall()
+  claim if @handicap.start is none { result.start == 0 }
+  claim if @handicap.forecast is none { result.forecast == 0 }
+
+  // Knowing every hour, the plant does as well as any other schedule from the same start.
+  prove every minute in hour * 60..hour * 60 + 60 {
+    if @handicap.start is not none {
+      @start_alone.sent_for(@loads[substation], minute)
+        >= min(@loads[substation].needs[hour], @schedule.sent_for(@loads[substation], minute))
+    }
+  } by {
+    known_need_is_not_missed(
+      @start_alone,
+      @schedule,
+      @network.plant,
+      @loads,
+      @hours,
+      Handicap { start: @handicap.start },
+      0,
+      substation,
+      minute,
+    )
+  }
 
   at_best = read_hour(@best_case, @loads[substation], hour).shortfall()
   from_start = read_hour(@start_alone, @loads[substation], hour).shortfall()
