@@ -155,8 +155,6 @@ pub proof fn unknown_weather_is_ignored(
   claim one.lead_hours == other.lead_hours
   claim every at in 0..=now { one.settings[at] == other.settings[at] }
 
-  prove one.lead_hours == other.lead_hours
-
   last = last_known(handicap.forecast, now - one.lead_hours, hours)
   if now > 0 {
     unknown_weather_is_ignored(one, other, plant, loads, other_loads, hours, handicap, now - 1)
@@ -182,7 +180,6 @@ pub proof fn unknown_weather_is_ignored(
     other.settings[now].units,
     one.settings[now].units - 1,
   )
-  prove one.settings[now] == other.settings[now]
 }
 
 pub spec fn are_alike_until(loads: [Load], others: [Load], last: Int) -> Bool {
@@ -243,7 +240,6 @@ pub fn steer(plant: Plant, loads: [Load], hours: Size, handicap: Handicap) -> Sc
   for at in settings.size..aims.size {
     invariant settings.size == at and previous == held_before(settings, at, handicap.start)
     invariant stays_in_range(settings, plant)
-    invariant obeys_ramp(settings, plant.ramp_c_per_hour)
     invariant every done in 0..at {
       if done < lead_hours and handicap.start is some(start) {
         settings[done] == start
@@ -318,22 +314,15 @@ fn aims_for(
   var known: Size = 0, aims = List<Celsius>()
   for now in 0..lead_hours + hours {
     invariant known <= last_known(forecast, now - lead_hours, hours) + 1
-    invariant outlook.size == lead_hours + hours and stays_in_range(outlook, plant)
+
+    // The outlook is hot enough for every known need,
     invariant every load in loads { covers(outlook, plant, load, lead_hours, known) }
-    invariant is_all_called_for(outlook, plant, loads, lead_hours, known)
+
+    // the ramp can climb it from here on,
     invariant is_climbable(outlook, plant, now)
-    invariant aims.size == now and stays_in_range(aims, plant)
-    invariant every at in 0..now {
-      is_chosen(
-        plant,
-        loads,
-        lead_hours,
-        last_known(forecast, at - lead_hours, hours),
-        at,
-        none,
-        aims[at].units,
-      )
-    }
+
+    // and it's nowhere hotter than some known need calls for.
+    invariant is_all_called_for(outlook, plant, loads, lead_hours, known)
 
     known_now = hours_known(forecast, now - lead_hours, hours)
     if known_now > known {
@@ -373,12 +362,7 @@ fn learn(
   claim every load in loads { covers(outlook, plant, load, lead_hours, known_now) }
   claim is_all_called_for(outlook, plant, loads, lead_hours, known_now)
 
-  for index, load in loads {
-    invariant outlook.size == (old outlook).size and stays_in_range(outlook, plant)
-    invariant every other in loads { covers(outlook, plant, other, lead_hours, known) }
-    invariant every done in 0..index { covers(outlook, plant, loads[done], lead_hours, known_now) }
-    invariant is_all_called_for(outlook, plant, loads, lead_hours, known_now)
-
+  for load in loads {
     raise_for_hours(edit outlook, plant, load, lead_hours, known, known_now)
   }
 }
@@ -402,20 +386,14 @@ fn raise_for_hours(
   }
 
   for hour in from..end {
-    invariant outlook.size == (old outlook).size and covers(outlook, plant, load, lead_hours, hour)
-    invariant every at in 0..outlook.size {
-      outlook[at] == (old outlook)[at]
-        or (old outlook)[at] < outlook[at] <= plant.ceiling_c
-          and calls_for(plant, load, lead_hours, end, at, outlook[at].units)
-    }
-
     need = min(load.needs[hour], plant.ceiling_c)
     first = lead_hours + hour - load.delay.ceil_div(60)
     last = lead_hours + hour - load.delay / 60
+
+    // They're the settings that reach the substation in this hour's first and last minutes.
     prove first == sent_at(lead_hours, load, hour * 60)
     prove last == sent_at(lead_hours, load, hour * 60 + 59)
-    prove calls_for(plant, load, lead_hours, end, first, need.units)
-    prove calls_for(plant, load, lead_hours, end, last, need.units)
+
     outlook[first] = max(outlook[first], need)
     outlook[last] = max(outlook[last], need)
   }
@@ -434,7 +412,6 @@ fn heat_early(edit outlook: List<Celsius>, plant: Plant, now: Size, end: Size) {
     invariant is_raised_for_ramp(old outlook, outlook, plant) and stays_in_range(outlook, plant)
     invariant every left in 0..at - 1 { outlook[left] == (old outlook)[left] }
     invariant every later in end..outlook.size { outlook[later] == plant.floor_c }
-    invariant every done in max(at, 1)..outlook.size { outlook[done] - outlook[done - 1] <= ramp }
 
     if outlook[at - 1] < outlook[at] - ramp { outlook[at - 1] = outlook[at] - ramp }
   }

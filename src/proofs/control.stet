@@ -101,7 +101,6 @@ proof fn early_heat_is_called_for(
 
   if from < after.size {
     early_heat_is_called_for(before, after, plant, loads, lead_hours, known, from + 1)
-    prove is_called_for(plant, loads, lead_hours, known, from, after[from].units)
   }
 }
 
@@ -179,20 +178,6 @@ proof fn aim_meets(
   if sent >= now { climbs(outlook, plant, now, sent) }
 }
 
-proof fn hotter_could_meet(
-  plant: Plant,
-  loads: [Load],
-  lead_hours: Int,
-  last: Int,
-  now: Int,
-  cooler: Int,
-  hotter: Int,
-) {
-  claim if cooler <= hotter and could_meet(plant, loads, lead_hours, last, now, cooler) {
-    could_meet(plant, loads, lead_hours, last, now, hotter)
-  }
-}
-
 proof fn nearest_is_chosen(
   plant: Plant,
   loads: [Load],
@@ -213,10 +198,6 @@ proof fn nearest_is_chosen(
     previous,
     move_toward(aim, previous, plant.ramp_c_per_hour).units,
   )
-
-  setting = move_toward(aim, previous, plant.ramp_c_per_hour).units
-  hotter_could_meet(plant, loads, lead_hours, last, now, aim.units, setting)
-  hotter_could_meet(plant, loads, lead_hours, last, now, setting - 1, aim.units - 1)
 }
 
 proof fn alike_needs_are_met_alike(
@@ -232,14 +213,6 @@ proof fn alike_needs_are_met_alike(
   require are_alike_until(loads, others, last)
   claim if cooler <= hotter and could_meet(plant, loads, lead_hours, last, now, cooler) {
     could_meet(plant, others, lead_hours, last, now, hotter)
-  }
-
-  prove every at in 0..loads.size {
-    every minute in 0..loads[at].needs.size * 60 {
-      wanted(plant, loads[at], min(minute / 60, last))
-          == wanted(plant, others[at], min(minute / 60, last))
-        and sent_at(lead_hours, loads[at], minute) == sent_at(lead_hours, others[at], minute)
-    }
   }
 }
 
