@@ -2,10 +2,12 @@
 """Runs the longest trial through the built program, $PROGRAM, and checks its table against its maps.
 
 It takes about 20 minutes. The maps would fill 40 GB, so each is removed once it's been read.
+Any arguments, such as --forecast 240 --start 70, are passed on.
 """
 import json
 import os
 import subprocess
+import sys
 import tempfile
 import time
 
@@ -35,7 +37,7 @@ with tempfile.TemporaryDirectory() as folder:
         json.dump(NETWORK, file)
 
     command = [os.environ["PROGRAM"], f"{folder}/network.json", f"--days={DAYS}", "--seed=7", f"--out={folder}/maps"]
-    with subprocess.Popen(command, stdout=subprocess.PIPE, encoding="utf-8") as program:
+    with subprocess.Popen(command + sys.argv[1:], stdout=subprocess.PIPE, encoding="utf-8") as program:
         try:
             hours_short = 0
             for day in range(1, DAYS + 1):
