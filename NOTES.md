@@ -21,6 +21,7 @@ None.
 - With `--forecast HOURS`, the plant knows the needs of the hour that it's choosing for and the next HOURS, and always the trial's first. It expects the last known needs to hold until the trial ends. It never plans for the hours after the trial, so its last settings may fall.
 - Each hour the plant aims for the coolest setting, not below its floor, from which it could ramp to every known or expected need whose water leaves in that hour or later. A need above the ceiling counts as the ceiling, and one whose water has only partly left still counts. It moves as near to that aim as the ramp limit allows.
 - Causes are worked out for each substation and hour, and the table adds them up. They, the mean settings and the best case's line are shown whenever either option is given, even if it changes nothing.
+- `--start` is judged by its value, so 78.500 is taken as 78.5, and 78.505 is refused.
 - A mean setting covers the trial's own hours. It's rounded to 0.01 °C, with halves going to the warmer, also below zero.
 - The command warns when the weather gets colder than a substation's curve goes, but not when it gets warmer.
 - There's one snap in every five days, and the first reaches the plant on day 1. Each reaches 70% to 100% of `snap_depth_c`, and crosses the map at 8 km/h.

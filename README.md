@@ -16,7 +16,31 @@ This saves maps/day-001-hour-00.svg to maps/day-005-hour-23.svg, and prints a ro
 
 Degree-hours is the sum of the hourly shortfalls. The exit code is 2 for bad input, and 3 if the output couldn't be written.
 
-The schedule knows the trial's weather in advance, so **a trial shows the best case**. A slow ramp or a long pipe makes the plant heat up earlier, as the chart under each map shows. What's still short is what no schedule could have supplied, which is a need above the ceiling.
+By default the plant knows the trial's weather in advance, so **a trial shows the best case**. A slow ramp or a long pipe makes the plant heat up earlier, as the chart under each map shows. What's still short is what no schedule could have supplied, which is a need above the ceiling.
+
+## A short forecast and a cold start
+
+Two options, alone or together, show what a real control room would miss:
+
+- `--forecast HOURS`, from 0 to 240. The plant knows the needs of this hour and the next HOURS, and expects the last of them to hold. **The forecast is exact as far as it reaches,** so a real one, which can be wrong, may miss more.
+- `--start DEGREES`, from the floor to the ceiling, with two decimal places at most. Every pipe is full of this setting when the trial begins, and the plant has to ramp from it.
+
+Each hour the plant aims for the coolest setting from which it could still meet the needs that it knows or expects, and moves as near to that as its ramp limit allows.
+
+    tmp/coldsnap examples/town.json --days 5 --seed 7 --out maps --forecast 2 --start 80
+
+The table then says why each substation was short:
+
+    Substation     Delay (min)  Hours short  Degree-hours  By ceiling  By start  By forecast  Worst (°C)  Worst hour
+    Old Town                18            2          2.34        0.00      2.34         0.00        1.68  day 1 00:00
+    Hospital                42            3          7.05        0.00      7.05         0.00        3.54  day 1 00:00
+    University              46            0          0.00        0.00      0.00         0.00        0.00  -
+    Harbor                  63           49        180.99      146.81     32.28         1.90        7.58  day 1 01:00
+    ...
+
+    Mean setting: 95.69 °C (best case 96.48 °C)
+
+By ceiling is the shortfall with neither option, By start is how much more there is with `--start` alone, and By forecast is the rest. Each map names the options in its heading, gives that hour's three parts in an underheated marker's tooltip, and draws the best case's settings in its chart.
 
 ## The network file
 
@@ -44,18 +68,23 @@ An optional `"climate"` object, beside `"plant"`, can set any of these:
 
 ## What's proved
 
-For every network and seed:
+For every network, seed, forecast and start:
 
 - A delay is the pipe length divided by the flow speed, rounded up to whole minutes.
 - A substation's need in each hour is on its own curve, rounded up to 0.01 °C, at the outdoor temperature of its own place and that hour. Only the climate and the seed choose the weather.
-- The plant's setting stays between its floor and ceiling, and never moves further from one hour to the next than the ramp limit.
-- In every minute, each substation receives at least what it needs, or the ceiling if it needs more.
-- The trial's schedule starts no earlier than the longest pipe needs. No schedule for those hours that keeps the two rules above is cooler in any of them.
+- The plant's setting stays between its floor and ceiling, and never moves further from one hour to the next than the ramp limit. With a start, every pipe is full of it, and the first choice is within the ramp limit of it.
+- With neither option, the schedule is the best case. There, in every minute, each substation receives at least what it needs, or the ceiling if it needs more.
+- The best case starts no earlier than the longest pipe needs. No schedule for those hours that serves everyone so, within the floor, ceiling and ramp limit, is cooler in any of them.
+- With either option, each choice is the coolest setting from which the plant could ramp to every known or expected need whose water has yet to leave, or as near to it as the ramp limit allows.
+- No setting depends on a need that the plant didn't yet know. Change the later needs in any way, and its choices so far are the same.
+- Once the plant knows a need, it meets it in every minute, or else no other choices from then on, within its limits, would have sent hotter water for that minute.
 - A substation gets the underheated marker, and the table counts that hour as short, exactly when in some minute of the hour the plant's setting one delay earlier is below its need.
 - An hour's shortfall is the need less the coolest water that arrived in it, or 0 if that was enough. Degree-hours is the sum of a substation's shortfalls, the worst is the largest of them, and the worst hour is the first that has it.
+- An hour's three causes are never negative, and add up exactly to its shortfall. By ceiling is how far the need is above the ceiling, By start is how much more is short with the start alone, and an option that wasn't given causes nothing. The table's causes are the sums of the hours', and add up to Degree-hours.
+- A schedule's mean setting is over the trial's own hours, to the nearest 0.01 °C, with halves going to the warmer.
 - The table is only made once as many maps have been saved as the trial has hours, and it's of the trial that was passed to be drawn.
 
-The proofs start from the network once it's been read, and take each outdoor temperature as the weather gives it. They stop at the choice of marker and the table's numbers, before those are written as SVG or text. They don't show that a run can't crash.
+The proofs start from the network and the options once they've been read, and take each outdoor temperature as the weather gives it. They stop at the choice of marker, each hour's causes and the table's numbers, before those are written as SVG or text. They don't show that a run can't crash.
 
 The compiler also checks that the code that runs a trial and draws a map can't read the clock, the system's random numbers or anything else outside.
 
@@ -68,10 +97,12 @@ The compiler also checks that the code that runs a trial and draws a map can't r
   - that each marker, pipe and label is at its own substation's place, at the scale bar's scale
   - that the chart draws the settings and the highest needs of the days that it names
   - for a sample of the markers, that the color underneath is the key's color for the weather there, to within 0.2 °C
+  - with a forecast, a start and both, that the settings, the tooltips' causes, the table, the two means and the best case's line match a plain model, and that the heading names the options
+- That with neither option, the example's table and maps are byte for byte what they were before there were options.
 - That the background paints each place's own temperature, to within a tenth of `local_spread_c` plus a hundredth of `snap_depth_c`, or else the map says that its colors are rough.
 - That names fit the heading, and stay off the markers and each other, going by Arial's widths for a sample of characters.
 - The warning about weather past a curve's end.
 - Saving each map under its own name, leaving other files alone, two runs into one folder, and a run that's killed or meets a failing disk.
 - That the same inputs and seed give byte-identical maps, by running twice on one machine.
 - That generated networks from across the ranges can be drawn without a crash.
-- The longest trial, of 100,000 days, on one substation. That takes too long for `stet test`, so run `PROGRAM=tmp/coldsnap slow/longest_trial.py`.
+- The longest trial, of 100,000 days, on one substation. That takes too long for `stet test`, so run `PROGRAM=tmp/coldsnap slow/longest_trial.py`, and again with `--forecast 240 --start 70`.

@@ -56,6 +56,24 @@ test "the example in README.md gives the table that it shows" with scenarios {
   })
 }
 
+test "the example with both options gives the table that README.md shows" with scenarios {
+  set_time_limit(120s)
+  with_tool(() => {
+    write_file("town.json", town_json)
+    outcome = run_command("town.json --days 5 --seed 7 --out maps --forecast 2 --start 80")
+    expect outcome.exit_code == 0 and outcome.stderr == ""
+    expect outcome.stdout.lines()[..5] == [
+      "Substation     Delay (min)  Hours short  Degree-hours  By ceiling  By start  By forecast  Worst (°C)  Worst hour",
+      "Old Town                18            2          2.34        0.00      2.34         0.00        1.68  day 1 00:00",
+      "Hospital                42            3          7.05        0.00      7.05         0.00        3.54  day 1 00:00",
+      "University              46            0          0.00        0.00      0.00         0.00        0.00  -",
+      "Harbor                  63           49        180.99      146.81     32.28         1.90        7.58  day 1 01:00",
+    ]
+
+    expect outcome.stdout.ends_with("\n\nMean setting: 95.69 °C (best case 96.48 °C)\n")
+  })
+}
+
 // The digest is from the last version that had neither option.
 test "with neither option, the table and maps are byte for byte what they were" with scenarios {
   set_time_limit(120s)
