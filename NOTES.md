@@ -1,7 +1,7 @@
 # Notes
 
 ## Open questions about the spec
-None.
+- **Is it right that a margin stops at the ceiling and the ramp limit?** The ticket for `--margin` makes each chosen setting DEGREES hotter, with no exception. Near the ceiling that would break rule 2, and in the first move from `--start` it could break rule 3. Those rules win here, so in just those hours the plant gets as much of the margin as they allow, and the mean setting rises by less than DEGREES. Passing either limit could also make By forecast negative, against rule 9.
 
 ## Rules that must always hold
 1. A substation's delay is its pipe length divided by its flow speed, rounded up to whole minutes.
@@ -13,6 +13,7 @@ None.
 7. The same inputs and seed give byte-identical maps.
 8. No setting depends on weather that the plant didn't yet know.
 9. A shortfall's three causes are never negative, and add up exactly to it.
+10. A margin never leaves a substation shorter of heat, in any hour, than it is without one.
 
 ## Other rules
 - A trial starts at midnight. The plant's setting and the outdoor temperature each change at the top of the hour.
@@ -20,12 +21,13 @@ None.
 - Without `--start`, the plant's choices begin early enough to fill the longest pipe before the trial, and the first is free of the ramp limit. With it, every pipe is full of that setting, and the first choice is at day 1 00:00.
 - With `--forecast HOURS`, the plant knows the needs of the hour that it's choosing for and the next HOURS, and always the trial's first. It expects the last known needs to hold until the trial ends. It never plans for the hours after the trial, so its last settings may fall.
 - Each hour the plant aims for the coolest setting, not below its floor, from which it could ramp to every known or expected need whose water leaves in that hour or later. A need above the ceiling counts as the ceiling, and one whose water has only partly left still counts. It moves as near to that aim as the ramp limit allows.
-- Causes are worked out for each substation and hour, and the table adds them up. They, the mean settings and the best case's line are shown whenever either option is given, even if it changes nothing.
-- `--start` is judged by its value, so 78.500 is taken as 78.5, and 78.505 is refused.
+- With `--margin DEGREES`, each setting that the plant chooses, also before the trial and at its floor, is DEGREES hotter than in the same run without it, but never above the ceiling. The water that `--start` leaves in the pipes gets no margin, and the plant ramps from it at its limit until it has the whole margin.
+- Causes are worked out for each substation and hour, and the table adds them up. By ceiling, By start and the best case are worked out without the margin. The causes, the mean settings and the best case's line are shown whenever a forecast, a start or a margin is given, even if it changes nothing.
+- `--start` and `--margin` are judged by their values, so a start of 78.500 is taken as 78.5, and 78.505 is refused.
 - A mean setting covers the trial's own hours. It's rounded to 0.01 °C, with halves going to the warmer, also below zero.
 - The command warns when the weather gets colder than a substation's curve goes, but not when it gets warmer.
 - There's one snap in every five days, and the first reaches the plant on day 1. Each reaches 70% to 100% of `snap_depth_c`, and crosses the map at 8 km/h.
-- The weather depends only on the seed, the climate and the position relative to the plant. More days, more substations, a forecast or a start don't change it, and each seed keeps its weather from one version to the next.
+- The weather depends only on the seed, the climate and the position relative to the plant. More days, more substations, a forecast, a start or a margin don't change it, and each seed keeps its weather from one version to the next.
 - A network needs at least one substation, and names have to differ by more than spacing, invisible characters or how an accent was typed. Case counts as a difference. An unknown field is refused.
 - A pipe may be shorter than the straight line to the plant. The map draws every pipe straight.
 - The ranges only keep the arithmetic safe: 100,000 days, temperatures within ±1,000 °C, climate values up to 100 °C, positions within ±100,000 km, pipes up to 1,000 km, and speeds from 0.001 to 1,000 m/s.
