@@ -1,6 +1,7 @@
 // One trial: a network, its invented weather, the plant's schedule, and what each substation gets.
 import ./control { Handicap, is_steered, keeps_limits, known_need_is_not_missed, steer }
 import ./curve
+import ./margin { Margin, add_margin }
 import ./network { Network, Substation }
 import ./schedule { Load, Schedule, obeys_ramp, plan, serves, stays_in_range }
 import ./units { Celsius, Degrees }
@@ -16,9 +17,10 @@ pub type Trial {
   pub readonly hours: Size,
   pub readonly loads: List<Load>,  // one for each substation, in the network's order
   pub readonly handicap: Handicap,
+  pub readonly margin: Margin?,
   pub readonly schedule: Schedule,   // what the plant does
-  pub readonly best_case: Schedule,  // what it would do with no handicap
-  start_alone: Schedule,             // what it would do from the same start, if it knew every hour
+  pub readonly best_case: Schedule,  // what it would do with no handicap and no margin
+  start_alone: Schedule,             // what it would do from the same start, with no other option
 }
   claim @loads.size == @network.substations.size
   claim every at in 0..@loads.size {
@@ -77,6 +79,7 @@ pub fn Trial.new(
   days: Days,
   seed: u64,
   handicap: Handicap = Handicap {},
+  margin: Margin? = none,
 ) -> Trial uses nothing {
   require handicap.suits(network.plant)
 
@@ -97,13 +100,18 @@ pub fn Trial.new(
     steer(network.plant, loads, hours, Handicap { start: handicap.start })
   }
 
-  schedule = if handicap.forecast is none {
+  plain = if handicap.forecast is none {
     start_alone
   } else {
     steer(network.plant, loads, hours, handicap)
   }
 
-  Trial { network, weather, hours, loads, handicap, schedule, best_case, start_alone }
+  schedule = match margin {
+    some(degrees) => add_margin(plain, network.plant, handicap.start, degrees)
+    none => plain
+  }
+
+  Trial { network, weather, hours, loads, handicap, margin, schedule, best_case, start_alone }
 }
 
 fn load_of(substation: Substation, place: Place, weather: Weather, hours: Size) -> Load {

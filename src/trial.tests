@@ -1,5 +1,5 @@
 import ./control { Forecast }
-import ./samples { village }
+import ./samples { Sketch, network_of, village }
 import ./units { Celsius }
 
 test "water that's too cool for a single minute of the hour is a shortfall" {
@@ -78,6 +78,42 @@ test "each cause is the difference between two whole trials" (seed: u64) {
       expect ceiling + by_start == start_alone.reading(substation, hour).shortfall()
       expect ceiling + by_start + by_forecast == trial.reading(substation, hour).shortfall()
       expect by_start >= 0 and by_forecast >= 0
+    }
+  }
+}
+
+type Start = Degrees where 70 <= it <= 100
+type ShortForecast = Int where 0 <= it <= 12
+
+test "a margin keeps the plant's limits, leaves nobody shorter, and only changes By forecast" (
+  sketches: [Sketch; 3],
+  seed: u64,
+  forecast: ShortForecast?,
+  start: Start?,
+  margin: Margin,
+) {
+  handicap = Handicap {
+    forecast: forecast.map(ahead => Forecast(ahead)),
+    start: start.map(held => Celsius(held)),
+  }
+
+  plain = Trial(network_of(sketches), 1, seed, handicap)
+  trial = Trial(network_of(sketches), 1, seed, handicap, margin)
+  expect trial.loads == plain.loads and trial.best_case == plain.best_case
+
+  var previous = handicap.start
+  for setting in trial.schedule.settings {
+    expect 70 <= setting <= 100 and -2 <= setting - (previous else setting) <= 2
+    previous = setting
+  }
+
+  for substation in 0..3 {
+    for hour in 0..24 {
+      won = plain.reading(substation, hour).shortfall()
+        - trial.reading(substation, hour).shortfall()
+      before = plain.causes(substation, hour)
+      expect 0 <= won <= min(margin, before.forecast)
+      expect trial.causes(substation, hour) == Causes { ..before, forecast: before.forecast - won }
     }
   }
 }
