@@ -1,9 +1,11 @@
 // coldsnap NETWORK --days N --seed N --out FOLDER [--forecast HOURS] [--start DEGREES]
+//   [--margin DEGREES]
 import cli
 import io
 import system
 import ./control { Forecast, Handicap }
 import ./map/folder
+import ./margin { Margin }
 import ./network
 import ./report
 import ./trial { Days, Trial }
@@ -17,13 +19,15 @@ data Options {
   out: cli.File,        // the folder for the hourly maps
   forecast: Forecast?,  // how many hours ahead the plant knows the needs, if not all
   start: Degrees?,      // the setting that the plant holds until the trial begins, in °C
+  margin: Margin?,      // how much hotter the plant runs, within its limits, in °C
 }
 
 Options is cli.Cli {
   network as "NETWORK",
   out as "--out FOLDER",
   forecast as "--forecast HOURS",
-  start as "--start DEGREES"
+  start as "--start DEGREES",
+  margin as "--margin DEGREES"
 }
 
 // The ways that a run can fail. Each one holds the message for the user.
@@ -53,7 +57,8 @@ fn run(options: Options) {
   }
 
   described = read_network(options.network)
-  trial = Trial(described, options.days, options.seed, handicap_for(options, described.plant))
+  handicap = handicap_for(options, described.plant)
+  trial = Trial(described, options.days, options.seed, handicap, options.margin)
   folder.save_maps(trial, options.out.path()) catch e { fail Failure.write_failed("{e}") }
 
   for warning in report.curve_warnings(trial) {

@@ -190,7 +190,7 @@ test "days and a seed are required, and have to be in range" with scenarios {
   })
 }
 
-test "a bad forecast or start is refused by name, and no map is written" with scenarios {
+test "a bad forecast, start or margin is refused by name, and no map is written" with scenarios {
   (option, value) = each(
     ("--forecast", "241"),
     ("--forecast", "-1"),
@@ -203,6 +203,11 @@ test "a bad forecast or start is refused by name, and no map is written" with sc
     ("--start", "80.001"),
     ("--start", "warm"),
     ("--start", ""),
+    ("--margin", "20.01"),
+    ("--margin", "-0.01"),
+    ("--margin", "2.505"),
+    ("--margin", "hot"),
+    ("--margin", ""),
   )
   with_tool(() => {
     outcome = run_command("village.json {one_day} {option} {value}".trim())
@@ -220,6 +225,16 @@ test "a forecast and a start reach the trial, up to the ends of their ranges" wi
   trial = Trial(village(), 1, 7, handicap)
   with_tool(() => {
     expect run_command("village.json {one_day} {options}")
+      == CommandResult { stdout: report.shortfall_table(trial) }
+    expect read_file(map_path("maps", 0)) == page.draw(trial, page.Layout.of(trial), 0)
+  })
+}
+
+test "a margin reaches the trial by its value, up to the ends of its range" with scenarios {
+  (value, margin) = each<(Str, Margin)>(("0", 0), ("2.500", 2.5), ("20", 20))
+  trial = Trial(village(), 1, 7, margin: margin)
+  with_tool(() => {
+    expect run_command("village.json {one_day} --margin {value}")
       == CommandResult { stdout: report.shortfall_table(trial) }
     expect read_file(map_path("maps", 0)) == page.draw(trial, page.Layout.of(trial), 0)
   })
@@ -386,6 +401,171 @@ test "with neither option, there are no causes and no means" with scenarios {
       School               18            0          0.00        0.00  -
       Harbor               63           16         11.97        1.52  day 2 05:00
       Heights             200            0          0.00        0.00  -
+
+      """,
+  )
+}
+
+// The only need is below the floor.
+const resting_json = `
+  {
+    "plant": {"x_m": 0, "y_m": 0, "floor_c": 70, "ceiling_c": 110, "ramp_c_per_hour": 5},
+    "climate": {"mean_c": -10, "daily_swing_c": 0, "snap_depth_c": 0, "local_spread_c": 0},
+    "substations": [
+      {"name": "Near", "x_m": 0, "y_m": 0, "pipe_m": 0, "flow_m_per_s": 1,
+       "needs": [{"outdoor_c": -40, "supply_c": 65}]}
+    ]
+  }
+  `
+
+test "a plant that would rest at its floor runs hotter by the margin" with scenarios {
+  expect_table(
+    resting_json,
+    "--days 1 --seed 1 --margin 2.5",
+    """
+      Substation  Delay (min)  Hours short  Degree-hours  By ceiling  By start  By forecast  Worst (°C)  Worst hour
+      Near                  0            0          0.00        0.00      0.00         0.00        0.00  -
+
+      Mean setting: 72.50 °C (best case 70.00 °C)
+
+      """,
+  )
+}
+
+test "a margin above 20 or below 0 is bad input" with scenarios {
+  value = each("20.01", "-1")
+  with_tool(() => {
+    write_file("net.json", resting_json)
+    outcome = run_command("net.json --days 1 --seed 1 --out maps --margin {value}")
+    expect outcome.exit_code == 2 and outcome.stdout == "" and outcome.stderr.contains("--margin")
+  })
+}
+
+// One need that never changes, an hour and a half away.
+const level_need_json = `
+  {
+    "plant": {"x_m": 0, "y_m": 0, "floor_c": 60, "ceiling_c": 120, "ramp_c_per_hour": 5},
+    "climate": {"mean_c": -10, "daily_swing_c": 0, "snap_depth_c": 0, "local_spread_c": 0},
+    "substations": [
+      {"name": "Far", "x_m": 5000, "y_m": 0, "pipe_m": 5400, "flow_m_per_s": 1,
+       "needs": [{"outdoor_c": -40, "supply_c": 90}]}
+    ]
+  }
+  `
+
+test "a margin of 0 still adds the causes and the means" with scenarios {
+  expect_table(
+    level_need_json,
+    "--days 1 --seed 1 --margin 0",
+    """
+      Substation  Delay (min)  Hours short  Degree-hours  By ceiling  By start  By forecast  Worst (°C)  Worst hour
+      Far                  90            0          0.00        0.00      0.00         0.00        0.00  -
+
+      Mean setting: 89.79 °C (best case 89.79 °C)
+
+      """,
+  )
+}
+
+// Two substations have the same daily needs, and one is two hours away.
+const near_and_far_json = `
+  {
+    "plant": {"x_m": 0, "y_m": 0, "floor_c": 60, "ceiling_c": 120, "ramp_c_per_hour": 3},
+    "climate": {"mean_c": -10, "daily_swing_c": 5, "snap_depth_c": 0, "local_spread_c": 0},
+    "substations": [
+      {"name": "Near", "x_m": 0, "y_m": 0, "pipe_m": 0, "flow_m_per_s": 1,
+       "needs": [{"outdoor_c": -30, "supply_c": 110}, {"outdoor_c": 10, "supply_c": 70}]},
+      {"name": "Far", "x_m": 5000, "y_m": 0, "pipe_m": 7200, "flow_m_per_s": 1,
+       "needs": [{"outdoor_c": -30, "supply_c": 110}, {"outdoor_c": 10, "supply_c": 70}]}
+    ]
+  }
+  `
+
+test "a small margin wins back some of what a short forecast costs" with scenarios {
+  expect_table(
+    near_and_far_json,
+    "--days 2 --seed 1 --forecast 0 --margin 1",
+    """
+      Substation  Delay (min)  Hours short  Degree-hours  By ceiling  By start  By forecast  Worst (°C)  Worst hour
+      Near                  0            0          0.00        0.00      0.00         0.00        0.00  -
+      Far                 120           16         16.56        0.00      0.00        16.56        1.58  day 1 22:00
+
+      Mean setting: 91.00 °C (best case 90.73 °C)
+
+      """,
+  )
+}
+
+test "a larger margin wins back all of it" with scenarios {
+  expect_table(
+    near_and_far_json,
+    "--days 2 --seed 1 --forecast 0 --margin 3",
+    """
+      Substation  Delay (min)  Hours short  Degree-hours  By ceiling  By start  By forecast  Worst (°C)  Worst hour
+      Near                  0            0          0.00        0.00      0.00         0.00        0.00  -
+      Far                 120            0          0.00        0.00      0.00         0.00        0.00  -
+
+      Mean setting: 93.00 °C (best case 90.73 °C)
+
+      """,
+  )
+}
+
+test "a margin works with both a forecast and a start" with scenarios {
+  expect_table(
+    near_and_far_json,
+    "--days 1 --seed 1 --forecast 1 --start 93 --margin 0.5",
+    """
+      Substation  Delay (min)  Hours short  Degree-hours  By ceiling  By start  By forecast  Worst (°C)  Worst hour
+      Near                  0            0          0.00        0.00      0.00         0.00        0.00  -
+      Far                 120            8          5.70        0.00      1.87         3.83        1.33  day 1 01:00
+
+      Mean setting: 90.82 °C (best case 90.65 °C)
+
+      """,
+  )
+}
+
+// Both needs are level, and a little above a start of 80.
+const level_pair_json = `
+  {
+    "plant": {"x_m": 0, "y_m": 0, "floor_c": 70, "ceiling_c": 110, "ramp_c_per_hour": 5},
+    "climate": {"mean_c": -10, "daily_swing_c": 0, "snap_depth_c": 0, "local_spread_c": 0},
+    "substations": [
+      {"name": "Near", "x_m": 0, "y_m": 0, "pipe_m": 0, "flow_m_per_s": 1,
+       "needs": [{"outdoor_c": -40, "supply_c": 81}]},
+      {"name": "Far", "x_m": 5000, "y_m": 0, "pipe_m": 7200, "flow_m_per_s": 1,
+       "needs": [{"outdoor_c": -40, "supply_c": 82}]}
+    ]
+  }
+  `
+
+test "a margin doesn't heat the water that a start left in the pipes" with scenarios {
+  expect_table(
+    level_pair_json,
+    "--days 1 --seed 1 --start 80 --margin 2",
+    """
+      Substation  Delay (min)  Hours short  Degree-hours  By ceiling  By start  By forecast  Worst (°C)  Worst hour
+      Near                  0            0          0.00        0.00      0.00         0.00        0.00  -
+      Far                 120            2          4.00        0.00      4.00         0.00        2.00  day 1 00:00
+
+      Mean setting: 83.92 °C (best case 81.92 °C)
+
+      """,
+  )
+}
+
+// Only the last hour, at 95 in both schedules, has room for any of the margin.
+test "a margin can't win back what the ceiling or a cold start costs" with scenarios {
+  expect_table(
+    steady_json,
+    "--days 1 --seed 1 --start 70 --margin 3",
+    """
+      Substation  Delay (min)  Hours short  Degree-hours  By ceiling  By start  By forecast  Worst (°C)  Worst hour
+      Near                  0            3         30.00        0.00     30.00         0.00       15.00  day 1 00:00
+      Far                  90           24        207.00       72.00    135.00         0.00       33.00  day 1 00:00
+
+      Mean setting: 96.79 °C (best case 99.79 °C)
 
       """,
   )

@@ -80,9 +80,9 @@ fn causes_of(trial: Trial, substation: Size) -> Causes {
   total
 }
 
-// With a handicap, it has a column for each cause, and the mean settings below it.
+// With any option, it has a column for each cause, and the mean settings below it.
 pub fn shortfall_table(trial: Trial) -> Text {
-  has_causes = not trial.handicap.is_empty()
+  has_causes = trial.has_options()
   var headings: List<Text> = ["Substation", "Delay (min)", "Hours short", "Degree-hours"]
   if has_causes { headings.extend(["By ceiling", "By start", "By forecast"]) }
   headings.extend(["Worst (°C)", "Worst hour"])

@@ -114,6 +114,9 @@ pub fn Trial.new(
   Trial { network, weather, hours, loads, handicap, margin, schedule, best_case, start_alone }
 }
 
+// With any option, the table and maps compare the schedule with the best case.
+pub fn Trial.has_options(self) -> Bool { not @handicap.is_empty() or @margin is not none }
+
 fn load_of(substation: Substation, place: Place, weather: Weather, hours: Size) -> Load {
   needs =
     List.filled_by(hours, hour => curve.need_at(substation.needs, weather.outdoor(place, hour)))
