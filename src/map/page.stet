@@ -1,6 +1,5 @@
 // One hour's SVG file.
 import markup
-import /src/control { Handicap }
 import /src/trial { Trial, hour_label }
 import /src/units { Degrees }
 import ./field
@@ -13,6 +12,9 @@ import ./timeline { Timeline }
 
 const style: Html = embed "style.html"
 const color_key_area = Area { left: 504.0, top: 644.0, width: 280.0, height: 12.0 }
+
+// In Arial, this much of the heading's summary is about as wide as the map.
+const most_summary_chars = 138
 
 // What's the same in every hour's map.
 pub type Layout { frame: Frame, labels: List<Label>, timeline: Timeline }
@@ -28,7 +30,7 @@ pub fn draw(trial: Trial, layout: Layout, hour: Size) -> Text uses nothing {
 
   title = "Cold snap trial, {hour_label(hour)}"
   setting = trial.schedule.setting_at(hour * 60)
-  summary = "Seed {trial.weather.seed}{handicap_note(trial.handicap)} · "
+  summary = "Seed {trial.weather.seed}{options_note(trial)} · "
     + "plant set to {setting} °C · "
     + "{short.size} of {total.with_noun("substation", "substations")} underheated"
 
@@ -38,7 +40,7 @@ pub fn draw(trial: Trial, layout: Layout, hour: Size) -> Text uses nothing {
     <title>{title}</title>
     {style}<rect width="100%" height="100%" fill="#fff"/>
     <text class="title" x="24" y="28">{title}</text>
-    <text class="note" x="24" y="47">{summary}</text>
+    {draw_summary(summary)}
     <text class="roll" x="24" y="63">{roll_call(short)}</text>
     {field.draw(trial.weather, layout.frame, hour)}{field.draw_key(trial.weather.climate, layout.frame, color_key_area)}
     {markers.draw_pipes(trial.network, layout.frame)}{labels.draw(trial, layout.labels, hour)}
@@ -49,11 +51,23 @@ pub fn draw(trial: Trial, layout: Layout, hour: Size) -> Text uses nothing {
   svg.xml()
 }
 
-fn handicap_note(handicap: Handicap) -> Text {
+fn options_note(trial: Trial) -> Text {
   var note = ""
-  if handicap.forecast is some(hours) { note.add(" · forecast {hours} h") }
-  if handicap.start is some(start) { note.add(" · start {start} °C") }
+  if trial.handicap.forecast is some(hours) { note.add(" · forecast {hours} h") }
+  if trial.handicap.start is some(start) { note.add(" · start {start} °C") }
+  if trial.margin is some(margin) { note.add(" · margin {margin} °C") }
   note
+}
+
+// A long seed with all three options would run off the page, so that line is squeezed to fit.
+fn draw_summary(summary: Str) -> Html {
+  if summary.char_count() <= most_summary_chars {
+    return "<text class=\"note\" x=\"24\" y=\"47\">{summary}</text>"
+  }
+
+  """
+    <text class="note" x="24" y="47" textLength="{map_area.width}" lengthAdjust="spacingAndGlyphs">{summary}</text>
+    """
 }
 
 // The worst comes first.

@@ -1,3 +1,5 @@
+import /src/control { Handicap }
+import /src/margin { Margin }
 import /src/network { Network, Plant, Substation }
 import /src/samples { village }
 import /src/units { Meters }
@@ -41,10 +43,12 @@ test "any network within the ranges can be drawn" (
   climate: Climate,
   seed: u64,
   asked: Handicap,
+  margin: Margin?,
 ) {
   substations = List.filled_by(2, at => Substation { ..drawn[at], name: "S{at}" })
   start = asked.start.map(start => min(max(start, plant.floor_c), plant.ceiling_c))
-  trial = Trial(Network { plant, substations, climate }, 1, seed, Handicap { ..asked, start })
+  handicap = Handicap { ..asked, start }
+  trial = Trial(Network { plant, substations, climate }, 1, seed, handicap, margin)
   svg = page_of(trial, 23)
   expect marked(svg, "underheated").size + marked(svg, "supplied").size == 2
   expect svg.contains(`class="band"`)
@@ -75,6 +79,38 @@ test "the heading names the forecast and the start, where given" {
     (Handicap { forecast: 12, start: 70 }, " · forecast 12 h · start 70.00 °C"),
   )
   expect page_of(Trial(village(), 1, 7, handicap), 0).contains(">Seed 7{named} · plant set to ")
+}
+
+test "the heading names the margin after the other options" {
+  (handicap, margin, named) = each<(Handicap, Margin, Str)>(
+    (Handicap {}, 0, "margin 0.00 °C"),
+    (Handicap { forecast: 12, start: 70 }, 2.5, "forecast 12 h · start 70.00 °C · margin 2.50 °C"),
+  )
+  expect page_of(Trial(village(), 1, 7, handicap, margin), 0)
+    .contains("y=\"47\">Seed 7 · {named} · plant set to ")
+}
+
+test "a heading that a margin makes too long is squeezed to the map's width" {
+  var network = village()
+  network.plant.floor_c = -1000
+  handicap = Handicap { forecast: 240, start: -1000 }
+  seed = u64.max_value()
+  expect page_of(Trial(network, 1, seed, handicap, 20), 0)
+    .contains("textLength=\"760\" lengthAdjust=\"spacingAndGlyphs\">Seed {seed} · ")
+  expect not page_of(Trial(network, 1, seed, handicap), 0).contains("textLength")
+}
+
+test "with a margin alone, the markers follow the hotter schedule, and give the causes" {
+  var network = village()
+  network.climate = Climate { mean_c: -14, daily_swing_c: 0, snap_depth_c: 0, local_spread_c: 0 }
+  trial = Trial(network, 1, 7, margin: 3)
+  expect page_of(trial, 0).contains(
+    "<title>Farm: needs 104.00 °C, receives 100.00 °C; "
+      + "short by ceiling 4.00 °C, by start 0.00 °C, by forecast 0.00 °C</title>"
+  )
+
+  // Farm's last water has left, so without the margin the plant would have cooled to 96.
+  expect page_of(trial, 23).contains("<title>Mill: needs 81.00 °C, receives 99.00 °C</title>")
 }
 
 test "with a handicap, only an underheated marker's tooltip gives the causes" {

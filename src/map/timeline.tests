@@ -36,3 +36,14 @@ test "with a handicap, the chart also draws and names the best case" {
   expect svg.contains(">Best case setting<") and not best_svg.lower_ascii().contains("best")
   if hour == 0 { expect not svg.contains(best_line) }
 }
+
+test "with a margin alone, the chart draws the hotter settings and the best case's" {
+  (best, trial) = (Trial(village(), 1, 7), Trial(village(), 1, 7, margin: 2))
+  timeline = Timeline.of(trial)
+  svg = timeline.draw(trial, 0).xml()
+  expect trial.schedule != best.schedule
+  for (class, drawn) in [("setting", trial.schedule), ("best-case", best.schedule)] {
+    line = timeline.steps(drawn.settings[drawn.lead_hours..], chart_area.width / 24.0)
+    expect svg.contains("<path class=\"{class}\" d=\"{line}\"/>")
+  }
+}
