@@ -4,6 +4,7 @@
 It knows only the network that it gave, and what a reader can see on the maps and in the table.
 """
 import filecmp
+import functools
 import json
 import math
 import os
@@ -312,12 +313,20 @@ def model_settings(best_case, substations, forecast, start):
     return settings
 
 
+def model_margin(settings, start, margin):
+    """Each choice is hotter by the margin, up to the hottest that the plant could be by that hour."""
+    def hottest(now):
+        return CEILING if start is None else min(CEILING, start + max(now + 1, 0) * RAMP)
+
+    return {now: min(setting + margin, hottest(now)) for now, setting in settings.items()}
+
+
 def mean_setting(maps):
     return Decimal(math.floor(sum(Fraction(each.setting) for each in maps) * 100 / len(maps) + Fraction(1, 2))) / 100
 
 
 def check_causes_and_table(maps, substations, table, schedules):
-    """The schedules are those with neither option, with the start alone, and with all that was given."""
+    """The schedules are those with no option, with the start alone, and with all that was given."""
     rows = [line.split(maxsplit=8) for line in table.splitlines()[1:-2]]
     for substation, row in zip(substations, rows, strict=True):
         delay = delay_of(substation)
@@ -347,19 +356,23 @@ def check_causes_and_table(maps, substations, table, schedules):
     return [any(row[column] != "0.00" for row in rows) for column in (4, 5, 6)]
 
 
-def audit_handicap(best_case, substations, names, forecast, start):
-    options = [f"--{name}={value}" for name, value in [("forecast", forecast), ("start", start)] if value is not None]
+def audit_options(best_case, substations, names, model, forecast, start, margin):
+    asked = {"forecast": forecast, "start": start, "margin": margin}
+    options = [f"--{name}={value}" for name, value in asked.items() if value is not None]
     folder = f"{len(substations)}{''.join(options)}"
     table = run(len(names) // 24, folder, *options)
     maps = [Map(f"{folder}/{name}") for name in names]
     check_schedule(maps)
 
-    schedules = [model_settings(best_case, substations, *given) for given in [(None, None), (None, start), (forecast, start)]]
+    schedules = [model(None, None), model(None, start), model(forecast, start)]
+    if margin is not None:
+        schedules[2] = model_margin(schedules[2], start, margin)
     for hour, (each, best) in enumerate(zip(maps, best_case)):
         assert (best.setting, each.setting) == (schedules[0][hour], schedules[2][hour])
         assert all(marker.need == best.markers[name].need for name, marker in each.markers.items())
         assert (f" · forecast {forecast} h" in each.summary) == (forecast is not None)
         assert (f" · start {start} °C" in each.summary) == (start is not None)
+        assert (f" · margin {margin} °C · plant set" in each.summary) == (margin is not None)
         check_heading(each, hour)
         check_labels(each, substations)
         check_chart(maps, hour, best_case)
@@ -367,6 +380,14 @@ def audit_handicap(best_case, substations, names, forecast, start):
     causes_seen = check_causes_and_table(maps, substations, table, schedules)
     assert causes_seen == [True, start is not None, forecast is not None]
     assert table.endswith(f"\n\nMean setting: {mean_setting(maps):.2f} °C (best case {mean_setting(best_case):.2f} °C)\n")
+    return maps
+
+
+def check_margin_does_no_harm(maps, plain_maps):
+    """Compares two runs that differ only in the margin, with no model."""
+    for each, plain in zip(maps, plain_maps, strict=True):
+        for name, marker in each.markers.items():
+            assert marker.received >= plain.markers[name].received and marker.need == plain.markers[name].need
 
 
 def run(days, folder, *options):
@@ -374,7 +395,7 @@ def run(days, folder, *options):
     return subprocess.run(command, check=True, capture_output=True, encoding="utf-8").stdout
 
 
-def audit(folder, count, days, reach_east, reach_north, handicaps):
+def audit(folder, count, days, reach_east, reach_north, handicaps, margin):
     rng = random.Random(1)
     substations = [invent_substation(rng, number, reach_east, reach_north) for number in range(count)]
     with open("network.json", "w") as file:
@@ -400,10 +421,15 @@ def audit(folder, count, days, reach_east, reach_north, handicaps):
     colors = [check_background(each, substations[hour % turns :: turns]) for hour, each in enumerate(maps)]
     assert min(colors) >= 1 and max(colors) >= 3
 
+    model = functools.cache(functools.partial(model_settings, maps, substations))
+    maps_with = functools.partial(audit_options, maps, substations, names, model)
     for forecast, start in handicaps:
-        audit_handicap(maps, substations, names, forecast, start)
+        plain_maps = maps if (forecast, start) == (None, None) else maps_with(forecast, start, None)
+        check_margin_does_no_harm(maps_with(forecast, start, margin), plain_maps)
 
 
 # The city is crowded, and its last chart is only part full. The valley is wide, and has one chart.
-audit("city", count=300, days=12, reach_east=9000, reach_north=9000, handicaps=[(3, Decimal("81.25"))])
-audit("valley", count=9, days=2, reach_east=4000, reach_north=900, handicaps=[(0, None), (None, Decimal("75.00"))])
+audit("city", count=300, days=12, reach_east=9000, reach_north=9000,
+      handicaps=[(3, Decimal("81.25"))], margin=Decimal("0.40"))
+audit("valley", count=9, days=2, reach_east=4000, reach_north=900,
+      handicaps=[(None, None), (0, None), (None, Decimal("75.00"))], margin=Decimal("1.25"))
