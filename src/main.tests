@@ -74,20 +74,36 @@ test "the example with both options gives the table that README.md shows" with s
   })
 }
 
-// The digest is from the last version that had neither option.
-test "with neither option, the table and maps are byte for byte what they were" with scenarios {
-  set_time_limit(120s)
+// The digest is of the example's table and all of its maps.
+fn expect_town_digest(options: Str, digest: Str) {
   with_tool(() => {
     write_file("town.json", town_json)
-    var output = run_command("town.json --days 5 --seed 7 --out maps").stdout
+    var output = run_command("town.json --days 5 --seed 7 --out maps {options}".trim()).stdout
     for hour in 0..120 {
       path = "maps/day-00{hour / 24 + 1}-hour-{(hour % 24).zero_pad(2)}.svg"
       output.add(read_file(path) else panic("each hour has a map"))
     }
 
-    expect codec.hex(sha256.sha256(output))
-      == "c0922e43e63c91dd76ab43c198afcecd1057cc3f2298bf2fa4a63c2b7f572eee"
+    expect codec.hex(sha256.sha256(output)) == digest
   })
+}
+
+// The digest is from the last version that had neither option.
+test "with neither option, the table and maps are byte for byte what they were" with scenarios {
+  set_time_limit(120s)
+  expect_town_digest("", "c0922e43e63c91dd76ab43c198afcecd1057cc3f2298bf2fa4a63c2b7f572eee")
+}
+
+// The digests are from the last version that had no margin.
+test "with a forecast or a start but no margin, they're byte for byte what they were"
+    with scenarios {
+  set_time_limit(120s)
+  (options, digest) = each(
+    ("--forecast 2", "df91b97b5ca894b1db6562aa6c98207ced423e1fea88c1c1bbca546c9594c641"),
+    ("--start 80", "119d7c35e2b0d8c81b629e092af25d320c3e134d415fec7038916d195e052b62"),
+    ("--forecast 2 --start 80", "e458dff67086ae6c429beafb7be61ae5182116d343f0c84cf994f2a1f66540d3"),
+  )
+  expect_town_digest(options, digest)
 }
 
 test "the same seed gives the same maps, and another seed replaces them" with scenarios {
