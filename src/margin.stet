@@ -1,13 +1,47 @@
 // A plant that hedges by running hotter than it otherwise would.
+import ./control { keeps_limits, ramped }
 import ./network { Plant }
-import ./schedule { Schedule }
+import ./schedule { Schedule, is_nowhere_hotter }
 import ./units { Celsius, Degrees }
 
 pub type Margin = Degrees where 0 <= it <= 20
 
+// In hundredths of a degree, the hottest that the plant can be in this hour of the trial.
+pub spec fn hottest(plant: Plant, start: Celsius?, hour: Int) -> Int {
+  held = start else return plant.ceiling_c.units
+  if hour < 0 {
+    held.units
+  } else {
+    min(plant.ceiling_c.units, ramped(plant, held.units, hour + 1))
+  }
+}
+
+// Each setting is hotter by the whole margin, unless the plant can't be that hot by then.
+pub spec fn has_margin(
+  schedule: Schedule,
+  plain: Schedule,
+  plant: Plant,
+  start: Celsius?,
+  margin: Margin,
+) -> Bool {
+  schedule.lead_hours == plain.lead_hours
+    and schedule.settings.size == plain.settings.size
+    and every at in 0..plain.settings.size {
+      schedule.settings[at].units == min(
+        plain.settings[at].units + margin.units,
+        hottest(plant, start, at - plain.lead_hours),
+      )
+    }
+}
+
 // Makes each setting that the plant chose hotter by the margin, as far as its ceiling and its ramp
 // limit allow. The water that a start leaves in the pipes wasn't chosen.
 pub fn add_margin(plain: Schedule, plant: Plant, start: Celsius?, margin: Margin) -> Schedule {
+  proved require keeps_limits(plain, plant, start)
+  claim has_margin(result, plain, plant, start, margin)
+  claim keeps_limits(result, plant, start)
+  claim is_nowhere_hotter(plain.settings, result.settings)
+
   var settings = plain.settings, previous = start
   first_choice = if start is none { 0 } else { plain.lead_hours }
   for at in first_choice..settings.size {

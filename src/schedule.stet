@@ -36,7 +36,7 @@ pub spec fn serves(settings: [Celsius], lead_hours: Int, load: Load, ceiling: Ce
     }
 }
 
-spec fn is_nowhere_hotter(settings: [Celsius], other: [Celsius]) -> Bool {
+pub spec fn is_nowhere_hotter(settings: [Celsius], other: [Celsius]) -> Bool {
   settings.size == other.size and every at in 0..settings.size { settings[at] <= other[at] }
 }
 

@@ -1,9 +1,9 @@
 // One trial: a network, its invented weather, the plant's schedule, and what each substation gets.
 import ./control { Handicap, is_steered, keeps_limits, known_need_is_not_missed, steer }
 import ./curve
-import ./margin { Margin, add_margin }
+import ./margin { Margin, add_margin, has_margin }
 import ./network { Network, Substation }
-import ./schedule { Load, Schedule, obeys_ramp, plan, serves, stays_in_range }
+import ./schedule { Load, Schedule, is_nowhere_hotter, obeys_ramp, plan, serves, stays_in_range }
 import ./units { Celsius, Degrees }
 import ./weather { Place, Weather }
 
@@ -21,6 +21,7 @@ pub type Trial {
   pub readonly schedule: Schedule,   // what the plant does
   pub readonly best_case: Schedule,  // what it would do with no handicap and no margin
   start_alone: Schedule,             // what it would do from the same start, with no other option
+  plain: ProofOnly<Schedule>,        // what it would do with no margin
 }
   claim @loads.size == @network.substations.size
   claim every at in 0..@loads.size {
@@ -38,10 +39,17 @@ pub type Trial {
   claim keeps_limits(@schedule, @network.plant, @handicap.start)
   claim @schedule.lead_hours == @best_case.lead_hours
   claim @schedule.settings.size == @schedule.lead_hours + @hours
-  claim if @handicap.is_empty() {
-    @schedule == @best_case
+  claim if @margin is some(margin) {
+    has_margin(@schedule, @plain, @network.plant, @handicap.start, margin)
   } else {
-    is_steered(@schedule, @network.plant, @loads, @hours, @handicap)
+    @schedule == @plain
+  }
+
+  claim is_nowhere_hotter(@plain.settings, @schedule.settings)
+  claim if @handicap.is_empty() {
+    @plain == @best_case
+  } else {
+    is_steered(@plain, @network.plant, @loads, @hours, @handicap)
   }
 
   claim if @handicap.start is none {
@@ -50,7 +58,7 @@ pub type Trial {
     is_steered(@start_alone, @network.plant, @loads, @hours, Handicap { start: @handicap.start })
   }
   claim @start_alone.lead_hours == @best_case.lead_hours
-  claim if @handicap.forecast is none { @schedule == @start_alone }
+  claim if @handicap.forecast is none { @plain == @start_alone }
 
   claim stays_in_range(@best_case.settings, @network.plant)
   claim obeys_ramp(@best_case.settings, @network.plant.ramp_c_per_hour)
@@ -85,6 +93,7 @@ pub fn Trial.new(
 
   // It's the trial that was asked for, and only the climate and the seed choose its weather.
   claim result.network == old network and result.hours == days * 24 and result.handicap == handicap
+  claim result.margin == margin
   claim identical(result.weather, Weather(result.network.climate, seed))
 
   weather = Weather(network.climate, seed)
@@ -106,12 +115,24 @@ pub fn Trial.new(
     steer(network.plant, loads, hours, handicap)
   }
 
+  spec without_margin = plain
   schedule = match margin {
     some(degrees) => add_margin(plain, network.plant, handicap.start, degrees)
     none => plain
   }
 
-  Trial { network, weather, hours, loads, handicap, margin, schedule, best_case, start_alone }
+  Trial {
+    network,
+    weather,
+    hours,
+    loads,
+    handicap,
+    margin,
+    schedule,
+    best_case,
+    start_alone,
+    plain: proof_only(without_margin),
+  }
 }
 
 // With any option, the table and maps compare the schedule with the best case.
@@ -154,7 +175,7 @@ pub fn Trial.reading(self, substation: Size, hour: Size) -> Reading {
     @gap_at(substation, minute) == result.need.units - result.received.units
   }
 
-  // In the best case, nobody goes without heat that the plant could have sent.
+  // With no handicap, nobody goes without heat that the plant could have sent.
   claim if @handicap.is_empty() {
     result.received >= min(result.need, @network.plant.ceiling_c)
   }
@@ -198,6 +219,34 @@ pub fn Trial.causes(self, substation: Size, hour: Size) -> Causes {
   from_start = read_hour(@start_alone, @loads[substation], hour).shortfall()
   in_all = @reading(substation, hour).shortfall()
   Causes { ceiling: at_best, start: from_start - at_best, forecast: in_all - from_start }
+}
+
+// Two runs that differ only in the margin have the same needs, and the margin leaves nobody
+// shorter. What it wins is all taken off By forecast.
+pub proof fn margin_does_no_harm(
+  network: Network,
+  days: Days,
+  seed: u64,
+  handicap: Handicap,
+  margin: Margin,
+  substation: Size,
+  hour: Size,
+) {
+  require handicap.suits(network.plant)
+    and substation < network.substations.size
+    and hour < days * 24
+
+  claim if Trial.new(network, days, seed, handicap, margin) returns hedged {
+    if Trial.new(network, days, seed, handicap) returns plain {
+      has_margin(hedged.schedule, plain.schedule, network.plant, handicap.start, margin)
+        and hedged.loads == plain.loads
+        and hedged.best_case == plain.best_case
+        and hedged.reading(substation, hour).shortfall()
+          <= plain.reading(substation, hour).shortfall()
+        and hedged.causes(substation, hour).ceiling == plain.causes(substation, hour).ceiling
+        and hedged.causes(substation, hour).start == plain.causes(substation, hour).start
+    }
+  }
 }
 
 // The setting changes only once an hour, so the first and last minutes see all that arrives.
