@@ -117,6 +117,31 @@ pub spec fn is_steered(
     }
 }
 
+// Each choice could meet the needs, or else is as far up as the ramp limit allows. Unlike
+// `is_steered`, this lets the plant be hotter than it has to be.
+pub spec fn heats_in_time(
+  schedule: Schedule,
+  plant: Plant,
+  loads: [Load],
+  hours: Int,
+  handicap: Handicap,
+) -> Bool {
+  Schedule { lead_hours, settings } = schedule
+  hours > 0
+    and settings.size == lead_hours + hours
+    and (every load in loads { load.needs.size == hours and load.delay <= lead_hours * 60 })
+    and every at in 0..settings.size {
+      last = last_known(handicap.forecast, at - lead_hours, hours)
+      if at < lead_hours and handicap.start is some(start) {
+        settings[at] == start
+      } else {
+        could_meet(plant, loads, lead_hours, last, at, settings[at].units)
+          or held_before(settings, at, handicap.start) is some(from)
+            and settings[at] == from + plant.ramp_c_per_hour
+      }
+    }
+}
+
 // Every pipe is full of the start, and the first choice is within the ramp limit of it.
 pub spec fn starts_from(schedule: Schedule, plant: Plant, start: Celsius) -> Bool {
   Schedule { lead_hours, settings } = schedule
@@ -205,7 +230,7 @@ pub proof fn known_need_is_not_missed(
   substation: Size,
   minute: Size,
 ) {
-  require is_steered(schedule, plant, loads, hours, handicap)
+  require heats_in_time(schedule, plant, loads, hours, handicap)
   require rival.lead_hours == schedule.lead_hours and rival.settings.size == schedule.settings.size
   require keeps_limits(rival, plant, handicap.start) and now < rival.settings.size
   require every at in 0..now { rival.settings[at] == schedule.settings[at] }
@@ -225,6 +250,7 @@ pub fn steer(plant: Plant, loads: [Load], hours: Size, handicap: Handicap) -> Sc
   require hours > 0 and handicap.suits(plant)
   require every load in loads { load.needs.size == hours }
   claim is_steered(result, plant, loads, hours, handicap)
+  claim heats_in_time(result, plant, loads, hours, handicap)
   claim keeps_limits(result, plant, handicap.start)
   claim result.starts_just_in_time(loads)
 

@@ -1,7 +1,7 @@
 // A plant that hedges by running hotter than it otherwise would.
-import ./control { keeps_limits, ramped }
+import ./control { Handicap, heats_in_time, keeps_limits, ramped }
 import ./network { Plant }
-import ./schedule { Schedule, is_nowhere_hotter }
+import ./schedule { Load, Schedule, is_nowhere_hotter }
 import ./units { Celsius, Degrees }
 
 pub type Margin = Degrees where 0 <= it <= 20
@@ -32,6 +32,42 @@ pub spec fn has_margin(
         hottest(plant, start, at - plain.lead_hours),
       )
     }
+}
+
+// A margin uses no later setting, so it adds nothing to what the plant knows of the weather.
+pub proof fn margin_adds_no_foresight(
+  one: Schedule,
+  other: Schedule,
+  plain: Schedule,
+  other_plain: Schedule,
+  plant: Plant,
+  start: Celsius?,
+  margin: Margin,
+  now: Size,
+) {
+  require has_margin(one, plain, plant, start, margin)
+  require has_margin(other, other_plain, plant, start, margin)
+  require plain.lead_hours == other_plain.lead_hours
+  require now < plain.settings.size and now < other_plain.settings.size
+  require every at in 0..=now { plain.settings[at] == other_plain.settings[at] }
+  claim every at in 0..=now { one.settings[at] == other.settings[at] }
+}
+
+// Where the plain schedule climbs at the ramp limit, so does the hotter one, until it's at the
+// ceiling.
+pub proof fn margin_heats_in_time(
+  schedule: Schedule,
+  plain: Schedule,
+  plant: Plant,
+  loads: [Load],
+  hours: Size,
+  handicap: Handicap,
+  margin: Margin,
+) {
+  require has_margin(schedule, plain, plant, handicap.start, margin)
+  require is_nowhere_hotter(plain.settings, schedule.settings)
+  require heats_in_time(plain, plant, loads, hours, handicap)
+  claim heats_in_time(schedule, plant, loads, hours, handicap)
 }
 
 // Makes each setting that the plant chose hotter by the margin, as far as its ceiling and its ramp

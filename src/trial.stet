@@ -1,7 +1,9 @@
 // One trial: a network, its invented weather, the plant's schedule, and what each substation gets.
-import ./control { Handicap, is_steered, keeps_limits, known_need_is_not_missed, steer }
+import ./control {
+  Handicap, heats_in_time, is_steered, keeps_limits, known_need_is_not_missed, steer,
+}
 import ./curve
-import ./margin { Margin, add_margin, has_margin }
+import ./margin { Margin, add_margin, has_margin, margin_heats_in_time }
 import ./network { Network, Substation }
 import ./schedule { Load, Schedule, is_nowhere_hotter, obeys_ramp, plan, serves, stays_in_range }
 import ./units { Celsius, Degrees }
@@ -50,6 +52,7 @@ pub type Trial {
     @plain == @best_case
   } else {
     is_steered(@plain, @network.plant, @loads, @hours, @handicap)
+      and heats_in_time(@schedule, @network.plant, @loads, @hours, @handicap)
   }
 
   claim if @handicap.start is none {
@@ -119,6 +122,12 @@ pub fn Trial.new(
   schedule = match margin {
     some(degrees) => add_margin(plain, network.plant, handicap.start, degrees)
     none => plain
+  }
+
+  if not handicap.is_empty() and margin is some(degrees) {
+    proof margin_heats_in_time(
+      schedule, without_margin, network.plant, loads, hours, handicap, degrees,
+    )
   }
 
   Trial {

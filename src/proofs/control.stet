@@ -230,7 +230,7 @@ proof fn keeps_pace(
   minute: Size,
   at: Int,
 ) {
-  require is_steered(schedule, plant, loads, hours, handicap)
+  require heats_in_time(schedule, plant, loads, hours, handicap)
   require rival.lead_hours == schedule.lead_hours and rival.settings.size == schedule.settings.size
   require keeps_limits(rival, plant, handicap.start) and now < rival.settings.size
   require every earlier in 0..now { rival.settings[earlier] == schedule.settings[earlier] }
