@@ -265,7 +265,11 @@ pub fn steer(plant: Plant, loads: [Load], hours: Size, handicap: Handicap) -> Sc
   var previous = handicap.start
   for at in settings.size..aims.size {
     invariant settings.size == at and previous == held_before(settings, at, handicap.start)
+
+    // The settings so far are in range,
     invariant stays_in_range(settings, plant)
+
+    // and each is the start, or was chosen by the rule.
     invariant every done in 0..at {
       if done < lead_hours and handicap.start is some(start) {
         settings[done] == start
@@ -435,6 +439,7 @@ fn heat_early(edit outlook: List<Celsius>, plant: Plant, now: Size, end: Size) {
 
   ramp = plant.ramp_c_per_hour
   for at in reverse now + 1..end {
+    // No hour has been raised further than the ramp calls for.
     invariant is_raised_for_ramp(old outlook, outlook, plant) and stays_in_range(outlook, plant)
     invariant every left in 0..at - 1 { outlook[left] == (old outlook)[left] }
     invariant every later in end..outlook.size { outlook[later] == plant.floor_c }
