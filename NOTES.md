@@ -34,4 +34,5 @@
 - A run replaces the maps in its folder, and leaves other files alone. A map is any file with a name that some trial would save, even if it's the network file. A run refuses a folder with maps that it wouldn't replace, and waits for another run that's using the folder.
 - A run that's stopped leaves only some maps replaced, and prints no table. Running it again completes them. Maps aren't synced to disk, so a power cut soon after a run can damage them, and the cure is the same.
 - The map's background is sampled every 20, 10 or 5 pixels, as its patches need. If they're less than 60 pixels apart, or the map is over 1,400 km wide, the colors can be several degrees off, and the map says that they're rough. The needs, the markers and the labels use each substation's exact place.
+- A heading's line that a long seed and all three options would take off the page is squeezed to the map's width.
 - A label that has no room on the map is left out. The room is estimated for Arial, so in a wider font labels may touch, but markers are always painted over them. Each marker has a tooltip with its name, its need and what it received.

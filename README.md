@@ -40,7 +40,39 @@ The table then says why each substation was short:
 
     Mean setting: 95.69 °C (best case 96.48 °C)
 
-By ceiling is the shortfall with neither option, By start is how much more there is with `--start` alone, and By forecast is the rest. Each map names the options in its heading, gives that hour's three parts in an underheated marker's tooltip, and draws the best case's settings in its chart.
+By ceiling is the shortfall with no option, By start is how much more there is with `--start` alone, and By forecast is the rest. Each map names the options in its heading, gives that hour's three parts in an underheated marker's tooltip, and draws the best case's settings in its chart.
+
+## A safety margin
+
+`--margin DEGREES`, from 0 to 20 with two decimal places at most, makes each setting that the plant chooses that much hotter than in the same run without it. It works alone or with the other options. **The plant's limits still hold,** so a margin stops at the ceiling, and from `--start` the plant gains it only as fast as its ramp limit allows. The water that a start leaves in the pipes stays as it is.
+
+With a forecast of two hours, two of the town's substations lose heat to it:
+
+    tmp/coldsnap examples/town.json --days 5 --seed 7 --out maps --forecast 2
+
+    Substation     Delay (min)  Hours short  Degree-hours  By ceiling  By start  By forecast  Worst (°C)  Worst hour
+    ...
+    Harbor                  63           42        148.71      146.81      0.00         1.90        6.50  day 2 05:00
+    ...
+    Brickworks             146           69        395.72      370.08      0.00        25.64       12.30  day 2 04:00
+    ...
+
+    Mean setting: 96.16 °C (best case 96.48 °C)
+
+Two degrees win back nearly all of that:
+
+    tmp/coldsnap examples/town.json --days 5 --seed 7 --out maps --forecast 2 --margin 2
+
+    Substation     Delay (min)  Hours short  Degree-hours  By ceiling  By start  By forecast  Worst (°C)  Worst hour
+    ...
+    Harbor                  63           37        146.81      146.81      0.00         0.00        6.50  day 2 05:00
+    ...
+    Brickworks             146           51        373.13      370.08      0.00         3.05       12.30  day 2 04:00
+    ...
+
+    Mean setting: 97.35 °C (best case 96.48 °C)
+
+By ceiling, By start and the best case are worked out without the margin, so By forecast shows what it wins, and the means show what it costs. Here the mean rises by less than two degrees, because the plant spends much of the trial at its ceiling. Even a margin of 0 brings the causes, the means and the best case's line, and each map's heading names it.
 
 ## The network file
 
@@ -68,14 +100,16 @@ An optional `"climate"` object, beside `"plant"`, can set any of these:
 
 ## What's proved
 
-For every network, seed, forecast and start:
+For every network, seed, forecast, start and margin:
 
 - A delay is the pipe length divided by the flow speed, rounded up to whole minutes.
 - A substation's need in each hour is on its own curve, rounded up to 0.01 °C, at the outdoor temperature of its own place and that hour. Only the climate and the seed choose the weather.
 - The plant's setting stays between its floor and ceiling, and never moves further from one hour to the next than the ramp limit. With a start, every pipe is full of it, and the first choice is within the ramp limit of it.
-- With neither option, the schedule is the best case. There, in every minute, each substation receives at least what it needs, or the ceiling if it needs more.
+- With no option, the schedule is the best case. There, and with a margin alone, in every minute, each substation receives at least what it needs, or the ceiling if it needs more.
 - The best case starts no earlier than the longest pipe needs. No schedule for those hours that serves everyone so, within the floor, ceiling and ramp limit, is cooler in any of them.
-- With either option, each choice is the coolest setting from which the plant could ramp to every known or expected need whose water has yet to leave, or as near to it as the ramp limit allows.
+- With a forecast or a start, and no margin, each choice is the coolest setting from which the plant could ramp to every known or expected need whose water has yet to leave, or as near to it as the ramp limit allows.
+- With a margin, each setting is that of the same run without it, plus the margin, or else the hottest that the ceiling and the ramp from the start allow by then. The water that a start leaves in the pipes is unchanged.
+- A margin never leaves a substation shorter of heat, in any hour, than the same run without it. It changes neither the needs, the best case, By ceiling nor By start.
 - No setting depends on a need that the plant didn't yet know. Change the later needs in any way, and its choices so far are the same.
 - Once the plant knows a need, it meets it in every minute, or else no other choices from then on, within its limits, would have sent hotter water for that minute.
 - A substation gets the underheated marker, and the table counts that hour as short, exactly when in some minute of the hour the plant's setting one delay earlier is below its need.
@@ -97,12 +131,12 @@ The compiler also checks that the code that runs a trial and draws a map can't r
   - that each marker, pipe and label is at its own substation's place, at the scale bar's scale
   - that the chart draws the settings and the highest needs of the days that it names
   - for a sample of the markers, that the color underneath is the key's color for the weather there, to within 0.2 °C
-  - with a forecast, a start and both, that the settings, the tooltips' causes, the table, the two means and the best case's line match a plain model, and that the heading names the options
-- That with neither option, the example's table and maps are byte for byte what they were before there were options.
+  - with a forecast, a start and both, each with and without a margin, and with a margin alone, that the settings, the tooltips' causes, the table, the two means and the best case's line match a plain model, and that the heading names the options
+- That with no option, the example's table and maps are byte for byte what they were before there were options, and with a forecast, a start or both, what they were before there was a margin.
 - That the background paints each place's own temperature, to within a tenth of `local_spread_c` plus a hundredth of `snap_depth_c`, or else the map says that its colors are rough.
 - That names fit the heading, and stay off the markers and each other, going by Arial's widths for a sample of characters.
 - The warning about weather past a curve's end.
 - Saving each map under its own name, leaving other files alone, two runs into one folder, and a run that's killed or meets a failing disk.
 - That the same inputs and seed give byte-identical maps, by running twice on one machine.
 - That generated networks from across the ranges can be drawn without a crash.
-- The longest trial, of 100,000 days, on one substation. That takes too long for `stet test`, so run `PROGRAM=tmp/coldsnap slow/longest_trial.py`, and again with `--forecast 240 --start 70`.
+- The longest trial, of 100,000 days, on one substation. That takes too long for `stet test`, so run `PROGRAM=tmp/coldsnap slow/longest_trial.py`, and again with `--forecast 240 --start 70 --margin 20`.

@@ -74,6 +74,32 @@ test "the example with both options gives the table that README.md shows" with s
   })
 }
 
+test "the example's short forecast, with and without a margin, gives README.md's rows"
+    with scenarios {
+  set_time_limit(120s)
+  (options, harbor, brickworks, mean) = each(
+    (
+      "--forecast 2",
+      "Harbor                  63           42        148.71      146.81      0.00         1.90        6.50  day 2 05:00",
+      "Brickworks             146           69        395.72      370.08      0.00        25.64       12.30  day 2 04:00",
+      "96.16",
+    ),
+    (
+      "--forecast 2 --margin 2",
+      "Harbor                  63           37        146.81      146.81      0.00         0.00        6.50  day 2 05:00",
+      "Brickworks             146           51        373.13      370.08      0.00         3.05       12.30  day 2 04:00",
+      "97.35",
+    ),
+  )
+  with_tool(() => {
+    write_file("town.json", town_json)
+    outcome = run_command("town.json --days 5 --seed 7 --out maps {options}")
+    expect outcome.exit_code == 0 and outcome.stderr == ""
+    expect outcome.stdout.lines()[4] == harbor and outcome.stdout.lines()[10] == brickworks
+    expect outcome.stdout.ends_with("\n\nMean setting: {mean} °C (best case 96.48 °C)\n")
+  })
+}
+
 // The digest is of the example's table and all of its maps.
 fn expect_town_digest(options: Str, digest: Str) {
   with_tool(() => {
