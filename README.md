@@ -100,31 +100,42 @@ An optional `"climate"` object, beside `"plant"`, can set any of these:
 
 ## What's proved
 
-For every network, seed, forecast, start and margin:
+These hold for every network, seed, forecast, start and margin.
+
+Delays and needs:
 
 - A delay is the pipe length divided by the flow speed, rounded up to whole minutes.
-- A substation's need in each hour is on its own curve, rounded up to 0.01 °C, at the outdoor temperature of its own place and that hour. Only the climate and the seed choose the weather.
-- The plant's setting stays between its floor and ceiling, and never moves further from one hour to the next than the ramp limit. With a start, every pipe is full of it, and the first choice is within the ramp limit of it.
-- With no option, the schedule is the best case. There, and with a margin alone, in every minute, each substation receives at least what it needs, or the ceiling if it needs more.
-- The best case starts no earlier than the longest pipe needs. No schedule for those hours that serves everyone so, within the floor, ceiling and ramp limit, is cooler in any of them.
-- With a forecast or a start, and no margin, each choice is the coolest setting from which the plant could ramp to every known or expected need whose water has yet to leave, or as near to it as the ramp limit allows.
-- With a margin, each setting is that of the same run without it, plus the margin, or else the hottest that the ceiling and the ramp from the start allow by then. The water that a start leaves in the pipes is unchanged.
-- A margin never leaves a substation shorter of heat, in any hour, than the same run without it. It changes neither the needs, the best case, By ceiling nor By start.
-- No setting depends on a need that the plant didn't yet know. Change the later needs in any way, and its choices so far are the same.
-- Once the plant knows a need, it meets it in every minute, or else no other choices from then on, within its limits, would have sent hotter water for that minute.
-- A substation gets the underheated marker, and the table counts that hour as short, exactly when in some minute of the hour the plant's setting one delay earlier is below its need.
-- An hour's shortfall is the need less the coolest water that arrived in it, or 0 if that was enough. Degree-hours is the sum of a substation's shortfalls, the worst is the largest of them, and the worst hour is the first that has it.
-- An hour's three causes are never negative, and add up exactly to its shortfall. By ceiling is how far the need is above the ceiling, By start is how much more is short with the start alone, and an option that wasn't given causes nothing. The table's causes are the sums of the hours', and add up to Degree-hours.
-- A schedule's mean setting is over the trial's own hours, to the nearest 0.01 °C, with halves going to the warmer.
-- The table is only made once as many maps have been saved as the trial has hours, and it's of the trial that was passed to be drawn.
+- A substation's need is read from its own curve, at the outdoor temperature of its own place and hour, and rounded up to 0.01 °C. Only the climate and the seed choose the weather.
 
-The proofs start from the network and the options once they've been read, and take each outdoor temperature as the weather gives it. They stop at the choice of marker, each hour's causes and the table's numbers, before those are written as SVG or text. They don't show that a run can't crash.
+The plant's settings:
+
+- The setting stays between the floor and the ceiling, and never moves further in an hour than the ramp limit. With a start, every pipe begins full of it, and the first move from it keeps the ramp limit too.
+- With no forecast and no start, each substation receives at least what it needs in every minute, or the ceiling if it needs more.
+- With no option, the schedule is the best case. It begins just early enough to fill the longest pipe. No other schedule that serves everyone as well, within the plant's limits, is cooler in any hour.
+- With a forecast or a start, and no margin, the plant aims each hour for the coolest setting from which it could ramp to the needs that it knows or expects. A need counts until all its water has left. The plant gets as near to that aim as its limits allow.
+- No setting depends on a need that the plant didn't yet know. It always knows the trial's first hour, even when it's filling the pipes further ahead than its forecast reaches.
+- Once the plant knows a need, it meets it. The only exception is a minute for which, within its limits, it could no longer have sent hotter water.
+
+A margin, compared with the same run without it:
+
+- Each setting that the plant chooses is hotter by the margin, or by as much of it as the ceiling and the ramp from a start allow. The water that a start leaves in the pipes is unchanged.
+- No substation is shorter of heat in any hour. The needs, the best case, By ceiling and By start are unchanged.
+
+Shortfalls:
+
+- A substation is underheated in an hour exactly when, in some minute of it, the plant's setting one delay earlier is below its need. That decides both its marker and its Hours short.
+- An hour's shortfall is the need less the coolest water that arrived in it, or 0 if that was enough. Degree-hours is the sum of a substation's shortfalls, Worst is the largest, and Worst hour is the first that has it.
+- An hour's three causes are never negative, and add up exactly to its shortfall. By ceiling is how far the need is above the ceiling, and By start is how much more is short with the start alone. By start is 0 without a start, and By forecast is 0 without a forecast. The table's causes are the sums of the hours', and add up to Degree-hours.
+- A mean setting is over the trial's own hours, to the nearest 0.01 °C, with halves going to the warmer.
+- The table is printed only after as many maps have been saved as the trial has hours.
+
+**The proofs cover how a trial is worked out, but not what goes in or how it's shown.** It's only tested that the trial gets the network, days, seed and options that you gave, and that the weather is smooth. It's also only tested that each number and marker ends up in the right row, column and map. The proofs don't show that a run can't crash.
 
 The compiler also checks that the code that runs a trial and draws a map can't read the clock, the system's random numbers or anything else outside.
 
 ## What's only tested
 
-- Reading the command line and the network file. The ranges of their numbers are checked on every run, and so is that names differ by more than spacing or invisible characters.
+- Reading the command line and the network file, and passing them to the trial. The ranges of their numbers are checked on every run, and so is that names differ by more than spacing or invisible characters.
 - That the weather is smooth across the map and through time, stays within its climate, and has snaps that travel.
 - Drawing the maps and printing the table. test/audit.py runs the built program on 300 substations for 12 days, and on 9 for 2. It reads back every map, and checks:
   - each marker against the settings of the earlier maps, and every column of the table against the markers
