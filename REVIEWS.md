@@ -1,5 +1,40 @@
 # Reviews
 
+## 2027-01-07, second review, of b609d95
+
+**Two small bugs, and no wrong number in a table, a schedule or a tooltip.** "The town" is `examples/town.json --seed 7`.
+
+### Bugs
+1. **A map can show one substation's name over another's marker.**
+   - Input: add these two to the end of the town's substations, run `--days 1`, and open day-001-hour-23.svg.
+     ```json
+     {"name": "Dairy", "x_m": 2600, "y_m": 1900, "pipe_m": 3500, "flow_m_per_s": 1, "needs": [{"outdoor_c": -40, "supply_c": 80}]},
+     {"name": "Foundry", "x_m": 3570, "y_m": 1030, "pipe_m": 4000, "flow_m_per_s": 1, "needs": [{"outdoor_c": -40, "supply_c": 120}]}
+     ```
+   - Right answer: Hospital's label reads as belonging to Hospital's marker, or is left out, as NOTES.md allows. The map is there to show who is short, and Hospital never is. Foundry is 15 °C short all day.
+   - What it did: Hospital's label is directly above Foundry's red triangle, just as North Heights' and Riverside's are above their own. Foundry has no label, and Hospital's own circle is 54 pixels to the left of the label's middle. So the triangle reads as Hospital's, though the label is black, and the heading and the tooltips are right.
+   - It happens by chance too. Of 100 random networks of each size, a label was moved to the side and directly above or below another, unlabeled marker in none with 12 substations, 11 with 30, and 65 with 60.
+2. **An `--out` that ends in `/.` is refused, though it's a folder that can be written.**
+   - Input: the town with `--days 1 --out maps/.`, whether or not maps exists. A script gets such a path from `--out "$PWD/$(dirname town.json)"`.
+   - Right answer: 24 maps, the table and exit 0, as with `--out .`, `maps/`, `maps/./` and `maps/..`. README.md keeps exit 3 for output that couldn't be written.
+   - What it did: no maps, no table, exit 3, and a message that doesn't name the folder: `"(an invalid path, such as one with a name that's empty, . or .., or contains a slash)": the path or the operation is invalid`.
+
+### What I tried
+- The trial of 100,000 days with all three options, which the last review left out. It passed in 19 minutes.
+- About 55 spellings of the two paths, options in other orders and repeated, and 40 odd values and names in the network file.
+- The weather by itself. Over 800 days the patches didn't repeat, along lines of 320 km or more they had no jumps, and cold patches were 11 km apart for a `patch_m` of 12,000. Across 65 seeds, no two snaps were the same, and each reached 70% to 100% of its depth.
+- The background against the true weather, at the coarsest scale that isn't called rough. It was at most 1.55 °C off where README.md allows 1.8.
+- The town with 30 seeds. Shuffling or doubling the substations, or moving the network to national grid coordinates, changed no row. A longer forecast or a larger margin never raised By forecast.
+- Five signals, closed outputs, a disk that's full or fails in the middle of a map, a kill just before a rename, limits on files, another locale and time zone, and a folder that's moved or removed during a run.
+- Size: 40,000 substations in grid order (5 s), curves of 6,000 points (under 1 s), a nearly stagnant pipe among 5,000 (1 s), and the finest background for 30 days (10 s and 247 MB).
+
+### For the owner to decide
+The last review's six questions still stand. These are new:
+
+1. **A curve that ends too soon on the warm side brings no warning,** as NOTES.md says, but it changes the results. End Brickworks' curve at 94.72 °C for -10 °C on that side, and run `--days 5 --start 85`. Its By start goes from 26.43 to 56.94, and the mean setting from 96.37 to 99.61 °C. A level end may be meant, so should this warn?
+2. **Positions in the wrong units or from the wrong origin bring no warning.** Give the town's as longitude and latitude, and run `--days 5`. Every substation gets the plant's weather, and Airport's 0.27 degree-hours become 12.85. Move only the plant to (385000, 6672000), and pipes of under 8 km serve substations 6,700 km away. Only the maps give either away. Should pipes far longer or shorter than their straight lines bring a warning? This goes with the last review's third question.
+3. **A run doesn't notice that its folder was replaced.** Suspend the town's run of 100 days, remove its folder, run another seed into the same path, and resume the first. Both print a table and exit 0, and the folder had 1,744 maps of one seed and 656 of the other. I only got this with a suspended run. Should the first run fail?
+
 ## 2027-01-07, of b045d93 (with `--margin`)
 
 **No bug found.**
