@@ -1,7 +1,7 @@
 # Notes
 
 ## Open questions about the spec
-- **Is it right that a margin stops at the ceiling and the ramp limit?** The ticket for `--margin` makes each chosen setting DEGREES hotter, with no exception. Near the ceiling that would break rule 2, and in the first move from `--start` it could break rule 3. Those rules win here, so in just those hours the plant gets as much of the margin as they allow, and the mean setting rises by less than DEGREES. Passing either limit could also make By forecast negative, against rule 9.
+None.
 
 ## Rules that must always hold
 1. A substation's delay is its pipe length divided by its flow speed, rounded up to whole minutes.
