@@ -3,6 +3,7 @@ import codec
 import sha256
 import server/scenarios { CommandResult, check_concurrent, read_file, run_command, write_file }
 import ./map/page
+import ./map/read_back { misleading_labels }
 import ./samples { village, village_json }
 
 const one_day = "--days 1 --seed 7 --out maps"
@@ -130,6 +131,41 @@ test "with a forecast or a start but no margin, they're byte for byte what they 
     ("--forecast 2 --start 80", "e458dff67086ae6c429beafb7be61ae5182116d343f0c84cf994f2a1f66540d3"),
   )
   expect_town_digest(options, digest)
+}
+
+// Foundry is just to the right of Hospital, and Dairy is in the way above it.
+const dairy_and_foundry = `
+  {"name": "Dairy", "x_m": 2600, "y_m": 1900, "pipe_m": 3500, "flow_m_per_s": 1,
+   "needs": [{"outdoor_c": -40, "supply_c": 80}]},
+  {"name": "Foundry", "x_m": 3570, "y_m": 1030, "pipe_m": 4000, "flow_m_per_s": 1,
+   "needs": [{"outdoor_c": -40, "supply_c": 120}]}
+  `
+
+test "Hospital's label isn't put over Foundry's triangle" with scenarios {
+  (town, some(end)) = town_json.cut_last(']') else panic("the substations come last")
+  with_tool(() => {
+    write_file("net.json", "{town}, {dairy_and_foundry}]{end}")
+    expect run_command("net.json {one_day}").stdout == """
+      Substation     Delay (min)  Hours short  Degree-hours  Worst (°C)  Worst hour
+      Old Town                18            0          0.00        0.00  -
+      Hospital                42            0          0.00        0.00  -
+      University              46            0          0.00        0.00  -
+      Harbor                  63            3          5.91        3.03  day 1 23:00
+      Mill Lane               61            2          2.77        2.12  day 1 23:00
+      North Heights          104            6         20.09        6.20  day 1 23:00
+      Airport                132            0          0.00        0.00  -
+      Riverside              144            1          0.69        0.69  day 1 23:00
+      Garden Suburb          200            0          0.00        0.00  -
+      Brickworks             146            9         50.47        9.34  day 1 23:00
+      Swimming Hall           47            0          0.00        0.00  -
+      East School             82            0          0.00        0.00  -
+      Dairy                   59            0          0.00        0.00  -
+      Foundry                 67           24        360.00       15.00  day 1 00:00
+
+      """
+
+    expect misleading_labels(first_day_maps("maps")[23]) == []
+  })
 }
 
 test "the same seed gives the same maps, and another seed replaces them" with scenarios {

@@ -6,6 +6,7 @@ import /src/units { Meters }
 import /src/weather { Climate }
 import ./arial { drawn_width, measured_chars }
 import ./frame { map_area }
+import ./read_back { between, number }
 
 fn page_of(trial: Trial, hour: Size) -> Text { draw(trial, Layout.of(trial), hour) }
 
@@ -130,13 +131,6 @@ test "names that don't fit in the heading are counted" {
   expect roll_call(["a".repeat(50), "b".repeat(50), "c"])
     == "Short of heat: {"a".repeat(50)} and 2 more"
 }
-
-fn between(text: Str, start: Str, end: Str) -> Str {
-  (_, some(rest)) = text.cut_text(start) else panic("the element has this")
-  rest.cut_text(end).0
-}
-
-fn number(text: Str) -> F64 { text.to_float() else panic("a coordinate") }
 
 // What each label's name covers, as a viewer draws it.
 fn name_areas(svg: Str) -> List<Area> {
