@@ -90,6 +90,8 @@ class Map:
             at = center_of(shape.get("d"), is_marked)
             causes = [Decimal(cause) for cause in causes if cause]
             self.markers[name] = Marker(Decimal(need), Decimal(received), is_marked, at, causes)
+        square = self.find("rect", "plant")[0]
+        self.plant = (float(square.get("x")) + 8, float(square.get("y")) + 8)
         self.highest_need = max(marker.need for marker in self.markers.values())
 
     def find(self, tag, css_class):
@@ -151,8 +153,7 @@ def check_heading(each, hour):
 
 def check_places(each, substations):
     """North is up, and the scale bar gives the one scale of both axes."""
-    square = each.find("rect", "plant")[0]
-    plant = (float(square.get("x")) + 8, float(square.get("y")) + 8)
+    plant = each.plant
     offsets = {one["name"]: (one["x_m"] - PLANT["x_m"], one["y_m"] - PLANT["y_m"]) for one in substations}
     assert each.markers.keys() == offsets.keys()
 
@@ -179,6 +180,25 @@ def need_at(substation, outdoor):
     (cold, most), (warm, least) = curve_of(substation)
     share = (warm - min(max(Fraction(outdoor), cold), warm)) / Fraction(warm - cold)
     return Decimal(math.ceil((least + (most - least) * share) * 100)) / 100
+
+
+def squared_distance(a, b):
+    """In tenths of a pixel, which is exact for a map's coordinates."""
+    return sum(round(10 * (p - q)) ** 2 for p, q in zip(a, b))
+
+
+def check_label_places(maps):
+    """A label keeps one place, where every other marker is at least 1.5 times as far away as its own."""
+    def middles(each):
+        labels = each.find("text", "label") + each.find("text", "label short")
+        return {label.text: (float(label.get("x")), float(label.get("y")) + 3) for label in labels}
+
+    first = maps[0]
+    assert all(middles(each) == middles(first) for each in maps)
+    for name, middle in middles(first).items():
+        others = [first.plant] + [marker.at for other, marker in first.markers.items() if other != name]
+        nearest = min(squared_distance(middle, at) for at in others)
+        assert 4 * nearest >= 9 * squared_distance(middle, first.markers[name].at), name
 
 
 def check_labels(each, substations):
@@ -410,6 +430,7 @@ def audit(folder, count, days, reach_east, reach_north, handicaps, margin):
     maps = [Map(f"{folder}/{name}") for name in names]
     check_schedule(maps)
     check_marks_and_table(maps, substations, table)
+    check_label_places(maps)
     for hour, each in enumerate(maps):
         check_heading(each, hour)
         check_places(each, substations)

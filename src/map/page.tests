@@ -1,12 +1,12 @@
 import /src/control { Handicap }
 import /src/margin { Margin }
 import /src/network { Network, Plant, Substation }
-import /src/samples { village }
+import /src/samples { Sketch, network_of, village }
 import /src/units { Meters }
 import /src/weather { Climate }
 import ./arial { drawn_width, measured_chars }
 import ./frame { map_area }
-import ./read_back { between, number }
+import ./read_back { between, misleading_labels, number }
 
 fn page_of(trial: Trial, hour: Size) -> Text { draw(trial, Layout.of(trial), hour) }
 
@@ -183,6 +183,22 @@ test "in any letters, a label's name is on the map, and off the markers and the 
     expect not triangles.any(triangle => triangle.overlaps(name))
     expect not names[..at].any(other => other.overlaps(name))
   }
+}
+
+type NameLength = Int where 0 <= it <= 24
+
+// Each substation has a neighbor within about a long label's width, on any side.
+test "every label is plainly nearest its own marker" (pairs: [(Sketch, i8, i8, NameLength); 8]) {
+  var network = network_of(pairs.flat_map(((sketch, _, _, _)) => [sketch, sketch]))
+  pixel = Frame.around(network).meters_per_pixel.ceil().to_int() else panic("a map has a scale")
+  for at, (_, east, north, length) in pairs {
+    edit neighbor = network.substations[2 * at]
+    neighbor.name = "{neighbor.name}{"x".repeat(length)}"
+    neighbor.x_m += Meters(Int(east) * pixel)
+    neighbor.y_m += Meters(Int(north) * pixel)
+  }
+
+  expect misleading_labels(page_of(Trial(network, 1, 7), 23)) == []
 }
 
 test "in any letters, the heading fits the page, and names or counts everyone who's short" {
