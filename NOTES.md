@@ -14,6 +14,7 @@ None.
 8. No setting depends on weather that the plant didn't yet know.
 9. A shortfall's three causes are never negative, and add up exactly to it.
 10. A margin never leaves a substation shorter of heat, in any hour, than it is without one.
+11. Every label on a map is plainly nearest its own substation's marker. From the label's middle, every other marker, the plant's too, is at least one and a half times as far away.
 
 ## Other rules
 - A trial starts at midnight. The plant's setting and the outdoor temperature each change at the top of the hour.
@@ -35,4 +36,5 @@ None.
 - A run that's stopped leaves only some maps replaced, and prints no table. Running it again completes them. Maps aren't synced to disk, so a power cut soon after a run can damage them, and the cure is the same.
 - The map's background is sampled every 20, 10 or 5 pixels, as its patches need. If they're less than 60 pixels apart, or the map is over 1,400 km wide, the colors can be several degrees off, and the map says that they're rough. The needs, the markers and the labels use each substation's exact place.
 - A heading's line that a long seed and all three options would take off the page is squeezed to the map's width.
-- A label that has no room on the map is left out. The room is estimated for Arial, so in a wider font labels may touch, but markers are always painted over them. Each marker has a tooltip with its name, its need and what it received.
+- Rule 11 is measured on the map as it's drawn, to a tenth of a pixel, so a substation that shares its spot with another or with the plant has no label.
+- A label's room is estimated for Arial, so in a wider font labels may touch, but markers are always painted over them. Each marker has a tooltip with its name, its need and what it received.

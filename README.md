@@ -16,6 +16,8 @@ This saves maps/day-001-hour-00.svg to maps/day-005-hour-23.svg, and prints a ro
 
 Degree-hours is the sum of the hourly shortfalls. The exit code is 2 for bad input, and 3 if the output couldn't be written.
 
+**A label on a map is always plainly nearest its own marker.** Measured from the label's middle, every other marker, the plant's too, is at least one and a half times as far away as its own. A label goes above, below or to either side of its marker, and keeps that place through the trial. If no side has room and keeps this rule, the label is left out, and the marker's tooltip still has the name.
+
 By default the plant knows the trial's weather in advance, so **a trial shows the best case**. A slow ramp or a long pipe makes the plant heat up earlier, as the chart under each map shows. What's still short is what no schedule could have supplied, which is a need above the ceiling.
 
 ## A short forecast and a cold start
@@ -146,6 +148,7 @@ The compiler also checks that the code that runs a trial and draws a map can't r
 - That with no option, the example's table and maps are byte for byte what they were before there were options, and with a forecast, a start or both, what they were before there was a margin.
 - That the background paints each place's own temperature, to within a tenth of `local_spread_c` plus a hundredth of `snap_depth_c`, or else the map says that its colors are rough.
 - That names fit the heading, and stay off the markers and each other, going by Arial's widths for a sample of characters.
+- That each label is plainly nearest its own marker and keeps one place, and that every side is tried before one is left out.
 - The warning about weather past a curve's end.
 - Saving each map under its own name, leaving other files alone, two runs into one folder, and a run that's killed or meets a failing disk.
 - That the same inputs and seed give byte-identical maps, by running twice on one machine.

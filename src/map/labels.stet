@@ -35,16 +35,39 @@ fn choices(at: Pixel, plant: Pixel, width: F64) -> [Area; 4] {
   if at.y <= plant.y { [above, right, left, below] } else { [below, right, left, above] }
 }
 
-// A label keeps its place in every hour. One that has no room is left out, and the marker's tooltip
-// still has the name.
+// A point as the SVG has it, in whole tenths of a pixel, so that distances compare exactly.
+data Drawn { x: F64, y: F64 }
+
+fn Drawn.at(x: F64, y: F64) -> Drawn { Drawn { x: (x * 10.0).round(), y: (y * 10.0).round() } }
+
+fn Drawn.squared_distance(self, other: Drawn) -> F64 {
+  (across, down) = (@x - other.x, @y - other.y)
+  across * across + down * down
+}
+
+// From the label's middle, every other marker is at least one and a half times as far as its own.
+fn is_plainly_nearest(label: Area, markers: [Drawn], own: Size) -> Bool {
+  middle = Drawn.at(label.left + label.width / 2.0, label.top + label.height / 2.0)
+  least = 1.5 * 1.5 * middle.squared_distance(markers[own])
+  for index, marker in markers {
+    if index != own and middle.squared_distance(marker) < least { return false }
+  }
+
+  true
+}
+
+// A label keeps its place in every hour. It's left out if on every side it has no room or could be
+// taken for another marker's, and the marker's tooltip still has the name.
 pub fn arrange(network: Network, frame: Frame) -> List<Label> {
   plant = frame.pixel_of(Place { east: 0.0, north: 0.0 })
   spots = network.substations.map(substation => frame.pixel_of(network.place_of(substation)))
+  markers = (spots + [plant]).map(at => Drawn.at(at.x, at.y))
   var taken = (spots + [plant]).map(at => marker_area(at)), labels = List<Label>()
   for index, substation in network.substations {
     width = max(lettering.width_of(substation.name), narrowest_label)
     for area in choices(spots[index], plant, width) {
-      if not map_area.holds(area) or taken.any(other => other.overlaps(area)) { continue }
+      if not map_area.holds(area) or not is_plainly_nearest(area, markers, index) { continue }
+      if taken.any(other => other.overlaps(area)) { continue }
       taken.push(area)
       labels.push(Label { substation: index, area })
       break

@@ -1,4 +1,4 @@
-import /src/network { Substation }
+import /src/network { Network, Substation }
 import /src/samples { village }
 import /src/units { Meters }
 
@@ -23,4 +23,45 @@ test "labels stay on the map, and off each other and the markers" (spots: List<(
       expect not label.area.overlaps(marker_area(frame.pixel_of(network.place_of(substation))))
     }
   }
+}
+
+// A substation at each of these meters east and north of the plant. Two more, in opposite corners,
+// make a meter one pixel.
+fn network_at(spots: [(Meters, Meters)]) -> Network {
+  var network = village()
+  mill = network.substations[0]
+  corners: List<(Meters, Meters)> = [(-320, -220), (320, 220)]
+  network.substations = (spots + corners).map(((x_m, y_m)) => Substation { ..mill, x_m, y_m })
+  network
+}
+
+// How far east and north of its marker the middle of the first substation's label is.
+fn first_label_offset(spots: [(Meters, Meters)]) -> (F64, F64)? {
+  network = network_at(spots)
+  frame = Frame.around(network)
+  at = frame.pixel_of(network.place_of(network.substations[0]))
+  area = (try arrange(network, frame).first_where(label => label.substation == 0)).area
+  (area.left + area.width / 2.0 - at.x, at.y - area.top - area.height / 2.0)
+}
+
+test "a label stays if another marker is just 1.5 times as far, and moves if it's any nearer" {
+  expect first_label_offset([(0, 150), (0, 215)]) == (0.0, 26.0)
+  expect first_label_offset([(0, 150), (0, 214.9)]) == (54.0, 0.0)
+}
+
+test "a label tries every side before it's left out" {
+  var spots: List<(Meters, Meters)> = [(0, 150), (0, 214)]
+  blockers: List<(Meters, Meters)> = [(130, 150), (-130, 150), (0, 90)]
+  for next, side in [(54.0, 0.0), (-54.0, 0.0), (0.0, -26.0)] {
+    expect first_label_offset(spots) == side
+    spots.push(blockers[next])
+  }
+
+  expect first_label_offset(spots) is none
+}
+
+test "the plant's marker counts as another marker" {
+  expect first_label_offset([(0, 65), (0, 125), (130, 65), (-130, 65)]) == (0.0, -26.0)
+  expect first_label_offset([(0, 64.9), (0, 125), (130, 65), (-130, 65)]) is none
+  expect first_label_offset([(0, 0)]) is none
 }

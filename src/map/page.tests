@@ -153,21 +153,23 @@ test "a name in capitals doesn't cover its substation's shortfall marker" {
   var network = village()
   network.substations[1].name = "WOHNANLAGE MOOSWEG 23"
   network.substations[1].x_m = -20_000
+  network.substations[0].y_m = 2000  // At this scale, Mill would be too near the plant for a label.
   svg = page_of(Trial(network, 1, 7), 23)
   [_, name] = name_areas(svg) else panic("both labels have room")
   [triangle] = triangle_areas(svg) else panic("only this one is short")
   expect not name.overlaps(triangle)
 }
 
-// Thirty substations, all short of heat, whose names are runs of one character.
-fn crowded_page(letter: Char, longest: Int) -> Text {
+// Thirty substations, all short of heat, whose names are runs of one character. Each is `rise`
+// meters north of the last.
+fn crowded_page(letter: Char, longest: Int, rise: Int = 100) -> Text {
   var network = village()
   farm = network.substations[1]
   network.substations = List.filled_by(30, at => Substation {
     ..farm,
     name: "{at}{"{letter}".repeat(longest * (30 - at) / 30)}",
     x_m: Meters(at * 7 % 30 * 300),
-    y_m: Meters(at * 100),
+    y_m: Meters(at * rise),
   })
 
   network.climate = Climate { mean_c: -30, daily_swing_c: 0, snap_depth_c: 0, local_spread_c: 0 }
@@ -175,9 +177,10 @@ fn crowded_page(letter: Char, longest: Int) -> Text {
 }
 
 test "in any letters, a label's name is on the map, and off the markers and the other names" {
-  svg = crowded_page(each(measured_chars()), 24)
+  (rise, fewest_labels) = each((100, 5), (200, 20))
+  svg = crowded_page(each(measured_chars()), 24, rise)
   (names, triangles) = (name_areas(svg), triangle_areas(svg))
-  expect names.size >= 10 and triangles.size == 30
+  expect names.size >= fewest_labels and triangles.size == 30
   for at, name in names {
     expect map_area.holds(name)
     expect not triangles.any(triangle => triangle.overlaps(name))
