@@ -78,18 +78,18 @@ test "the example with both options gives the table that README.md shows" with s
 test "the example's short forecast, with and without a margin, gives README.md's rows"
     with scenarios {
   set_time_limit(120s)
-  (options, harbor, brickworks, mean) = each(
+  (options, harbor, brickworks, means) = each(
     (
       "--forecast 2",
       "Harbor                  63           42        148.71      146.81      0.00         1.90        6.50  day 2 05:00",
       "Brickworks             146           69        395.72      370.08      0.00        25.64       12.30  day 2 04:00",
-      "96.16",
+      "96.16 °C (best case 96.48 °C)",
     ),
     (
       "--forecast 2 --margin 2",
       "Harbor                  63           37        146.81      146.81      0.00         0.00        6.50  day 2 05:00",
       "Brickworks             146           51        373.13      370.08      0.00         3.05       12.30  day 2 04:00",
-      "97.35",
+      "97.35 °C (without the margin 96.16 °C, best case 96.48 °C)",
     ),
   )
   with_tool(() => {
@@ -97,8 +97,34 @@ test "the example's short forecast, with and without a margin, gives README.md's
     outcome = run_command("town.json --days 5 --seed 7 --out maps {options}")
     expect outcome.exit_code == 0 and outcome.stderr == ""
     expect outcome.stdout.lines()[4] == harbor and outcome.stdout.lines()[10] == brickworks
-    expect outcome.stdout.ends_with("\n\nMean setting: {mean} °C (best case 96.48 °C)\n")
+    expect outcome.stdout.ends_with("\n\nMean setting: {means}\n")
   })
+}
+
+test "from a cold start, the means show that a margin costs heat" with scenarios {
+  set_time_limit(120s)
+  expect_table(
+    town_json,
+    "--days 2 --seed 7 --start 75 --margin 2",
+    """
+      Substation     Delay (min)  Hours short  Degree-hours  By ceiling  By start  By forecast  Worst (°C)  Worst hour
+      Old Town                18            5         20.52        0.00     20.52         0.00        6.68  day 1 00:00
+      Hospital                42            6         29.00        0.00     29.00         0.00        8.54  day 1 00:00
+      University              46            2          3.62        0.00      3.62         0.00        2.45  day 1 00:00
+      Harbor                  63           48        203.09      103.66     99.43         0.00       12.58  day 1 01:00
+      Mill Lane               61           19         81.24       45.60     35.64         0.00        9.21  day 1 01:00
+      North Heights          104           40        218.92      156.38     62.54         0.00       10.86  day 1 01:00
+      Airport                132            7         33.32        0.00     33.32         0.00        7.43  day 1 02:00
+      Riverside              144           29         78.62       34.21     44.41         0.00        8.28  day 1 02:00
+      Garden Suburb          200            0          0.00        0.00      0.00         0.00        0.00  -
+      Brickworks             146           48        474.90      262.38    212.52         0.00       15.98  day 1 01:00
+      Swimming Hall           47            5         22.09        0.00     22.09         0.00        7.33  day 1 00:00
+      East School             82            6         26.61        0.00     26.61         0.00        7.10  day 1 01:00
+
+      Mean setting: 99.06 °C (without the margin 99.03 °C, best case 102.67 °C)
+
+      """,
+  )
 }
 
 // The digest is of the example's table and all of its maps.
@@ -131,6 +157,15 @@ test "with a forecast or a start but no margin, they're byte for byte what they 
     ("--forecast 2 --start 80", "e458dff67086ae6c429beafb7be61ae5182116d343f0c84cf994f2a1f66540d3"),
   )
   expect_town_digest(options, digest)
+}
+
+// The digest is of today's table, and the maps from the first version that had a margin.
+test "with a margin, the maps are byte for byte what they were" with scenarios {
+  set_time_limit(120s)
+  expect_town_digest(
+    "--forecast 2 --margin 2",
+    "9ebf820ee7fefe37853c78be54feccbabeebe9098db2163cb66fbd8bebd09443",
+  )
 }
 
 // Foundry is just to the right of Hospital, and Dairy is in the way above it.
@@ -504,7 +539,7 @@ test "a plant that would rest at its floor runs hotter by the margin" with scena
       Substation  Delay (min)  Hours short  Degree-hours  By ceiling  By start  By forecast  Worst (°C)  Worst hour
       Near                  0            0          0.00        0.00      0.00         0.00        0.00  -
 
-      Mean setting: 72.50 °C (best case 70.00 °C)
+      Mean setting: 72.50 °C (without the margin 70.00 °C, best case 70.00 °C)
 
       """,
   )
@@ -539,7 +574,7 @@ test "a margin of 0 still adds the causes and the means" with scenarios {
       Substation  Delay (min)  Hours short  Degree-hours  By ceiling  By start  By forecast  Worst (°C)  Worst hour
       Far                  90            0          0.00        0.00      0.00         0.00        0.00  -
 
-      Mean setting: 89.79 °C (best case 89.79 °C)
+      Mean setting: 89.79 °C (without the margin 89.79 °C, best case 89.79 °C)
 
       """,
   )
@@ -568,7 +603,7 @@ test "a small margin wins back some of what a short forecast costs" with scenari
       Near                  0            0          0.00        0.00      0.00         0.00        0.00  -
       Far                 120           16         16.56        0.00      0.00        16.56        1.58  day 1 22:00
 
-      Mean setting: 91.00 °C (best case 90.73 °C)
+      Mean setting: 91.00 °C (without the margin 90.00 °C, best case 90.73 °C)
 
       """,
   )
@@ -583,7 +618,7 @@ test "a larger margin wins back all of it" with scenarios {
       Near                  0            0          0.00        0.00      0.00         0.00        0.00  -
       Far                 120            0          0.00        0.00      0.00         0.00        0.00  -
 
-      Mean setting: 93.00 °C (best case 90.73 °C)
+      Mean setting: 93.00 °C (without the margin 90.00 °C, best case 90.73 °C)
 
       """,
   )
@@ -598,7 +633,7 @@ test "a margin works with both a forecast and a start" with scenarios {
       Near                  0            0          0.00        0.00      0.00         0.00        0.00  -
       Far                 120            8          5.70        0.00      1.87         3.83        1.33  day 1 01:00
 
-      Mean setting: 90.82 °C (best case 90.65 °C)
+      Mean setting: 90.82 °C (without the margin 90.32 °C, best case 90.65 °C)
 
       """,
   )
@@ -627,7 +662,7 @@ test "a margin doesn't heat the water that a start left in the pipes" with scena
       Near                  0            0          0.00        0.00      0.00         0.00        0.00  -
       Far                 120            2          4.00        0.00      4.00         0.00        2.00  day 1 00:00
 
-      Mean setting: 83.92 °C (best case 81.92 °C)
+      Mean setting: 83.92 °C (without the margin 81.92 °C, best case 81.92 °C)
 
       """,
   )
@@ -643,7 +678,7 @@ test "a margin can't win back what the ceiling or a cold start costs" with scena
       Near                  0            3         30.00        0.00     30.00         0.00       15.00  day 1 00:00
       Far                  90           24        207.00       72.00    135.00         0.00       33.00  day 1 00:00
 
-      Mean setting: 96.79 °C (best case 99.79 °C)
+      Mean setting: 96.79 °C (without the margin 96.67 °C, best case 99.79 °C)
 
       """,
   )
