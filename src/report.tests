@@ -1,4 +1,5 @@
-import ./control { Handicap }
+import ./control { Forecast, Handicap }
+import ./margin { Margin }
 import ./network { Network }
 import ./samples { Sketch, network_of, village }
 import ./weather { Climate, Place, Weather }
@@ -41,6 +42,37 @@ test "a mean leaves out the hours before the trial, and its halves go to the war
   expect mean_setting(Schedule { lead_hours: 0, settings: [80, 80, 80.01] }) == 80
   expect mean_setting(Schedule { lead_hours: 0, settings: [-5, -5.01] }) == -5
   expect mean_setting(Schedule { lead_hours: 0, settings: [-5, -5.01, -5.01] }) == -5.01
+}
+
+type Start = Degrees where 70 <= it <= 100
+type ShortForecast = Int where 0 <= it <= 12
+
+// The figures in the table's last line.
+fn printed_means(trial: Trial) -> List<F64> {
+  (_, some(means)) = shortfall_table(trial).cut_text("Mean setting:") else panic("it has options")
+  means.words().filter_map(word => word.to_float())
+}
+
+test "the first two means differ by what the margin adds, whatever the other options" (
+  sketches: [Sketch; 3],
+  seed: u64,
+  forecast: ShortForecast?,
+  start: Start?,
+  margin: Margin,
+) {
+  handicap = Handicap {
+    forecast: forecast.map(ahead => Forecast(ahead)),
+    start: start.map(held => Celsius(held)),
+  }
+
+  hedged = Trial(network_of(sketches), 1, seed, handicap, margin)
+  plain = Trial(network_of(sketches), 1, seed, handicap)
+  neither = Trial(network_of(sketches), 1, seed)
+  means = printed_means(hedged)
+  expect means == [hedged, plain, neither].map(run => F64(mean_setting(run.schedule)))
+
+  // A margin never seems to save heat.
+  expect means[0] >= means[1]
 }
 
 // In hundredths of a degree. Only a need above the ceiling goes unmet, so this has no schedule.

@@ -376,7 +376,7 @@ def check_causes_and_table(maps, substations, table, schedules):
     return [any(row[column] != "0.00" for row in rows) for column in (4, 5, 6)]
 
 
-def audit_options(best_case, substations, names, model, forecast, start, margin):
+def audit_options(best_case, substations, names, model, forecast, start, margin=None, plain_maps=None):
     asked = {"forecast": forecast, "start": start, "margin": margin}
     options = [f"--{name}={value}" for name, value in asked.items() if value is not None]
     folder = f"{len(substations)}{''.join(options)}"
@@ -399,7 +399,9 @@ def audit_options(best_case, substations, names, model, forecast, start, margin)
 
     causes_seen = check_causes_and_table(maps, substations, table, schedules)
     assert causes_seen == [True, start is not None, forecast is not None]
-    assert table.endswith(f"\n\nMean setting: {mean_setting(maps):.2f} °C (best case {mean_setting(best_case):.2f} °C)\n")
+    mean, best = mean_setting(maps), mean_setting(best_case)
+    without = "" if margin is None else f"without the margin {mean_setting(plain_maps):.2f} °C, "
+    assert table.endswith(f"\n\nMean setting: {mean:.2f} °C ({without}best case {best:.2f} °C)\n")
     return maps
 
 
@@ -445,8 +447,8 @@ def audit(folder, count, days, reach_east, reach_north, handicaps, margin):
     model = functools.cache(functools.partial(model_settings, maps, substations))
     maps_with = functools.partial(audit_options, maps, substations, names, model)
     for forecast, start in handicaps:
-        plain_maps = maps if (forecast, start) == (None, None) else maps_with(forecast, start, None)
-        check_margin_does_no_harm(maps_with(forecast, start, margin), plain_maps)
+        plain_maps = maps if (forecast, start) == (None, None) else maps_with(forecast, start)
+        check_margin_does_no_harm(maps_with(forecast, start, margin, plain_maps), plain_maps)
 
 
 # The city is crowded, and its last chart is only part full. The valley is wide, and has one chart.
