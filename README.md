@@ -72,9 +72,11 @@ Two degrees win back nearly all of that:
     Brickworks             146           51        373.13      370.08      0.00         3.05       12.30  day 2 04:00
     ...
 
-    Mean setting: 97.35 °C (best case 96.48 °C)
+    Mean setting: 97.35 °C (without the margin 96.16 °C, best case 96.48 °C)
 
-By ceiling, By start and the best case are worked out without the margin, so By forecast shows what it wins, and the means show what it costs. Here the mean rises by less than two degrees, because the plant spends much of the trial at its ceiling. Even a margin of 0 brings the causes, the means and the best case's line, and each map's heading names it.
+By ceiling, By start and the best case are worked out without the margin, so By forecast shows what it wins. **The first two means give its cost,** since the second is the mean of the same run without `--margin`. Here that's 1.19 °C, which is less than two degrees because the plant spends much of the trial at its ceiling. Even a margin of 0 brings the causes, the three means and the best case's line, and each map's heading names it.
+
+The plant doesn't plan for the hours after a trial, so its settings may fall at the end. **Compare means only between trials of equal length.**
 
 ## The network file
 
@@ -122,6 +124,7 @@ A margin, compared with the same run without it:
 
 - Each setting that the plant chooses is hotter by the margin, or by as much of it as the ceiling and the ramp from a start allow. The water that a start leaves in the pipes is unchanged.
 - No substation is shorter of heat in any hour. The needs, the best case, By ceiling and By start are unchanged.
+- The settings that a trial keeps for its mean without the margin are exactly that run's.
 
 Shortfalls:
 
@@ -144,8 +147,8 @@ The compiler also checks that the code that runs a trial and draws a map can't r
   - that each marker, pipe and label is at its own substation's place, at the scale bar's scale
   - that the chart draws the settings and the highest needs of the days that it names
   - for a sample of the markers, that the color underneath is the key's color for the weather there, to within 0.2 °C
-  - with a forecast, a start and both, each with and without a margin, and with a margin alone, that the settings, the tooltips' causes, the table, the two means and the best case's line match a plain model, and that the heading names the options
-- That with no option, the example's table and maps are byte for byte what they were before there were options, and with a forecast, a start or both, what they were before there was a margin.
+  - with a forecast, a start and both, each with and without a margin, and with a margin alone, that the settings, the tooltips' causes, the table, the means and the best case's line match a plain model, and that the heading names the options
+- That with no option, the example's table and maps are byte for byte what they were before there were options, and with a forecast, a start or both, what they were before there was a margin. Its maps with a margin haven't changed either.
 - That the background paints each place's own temperature, to within a tenth of `local_spread_c` plus a hundredth of `snap_depth_c`, or else the map says that its colors are rough.
 - That names fit the heading, and stay off the markers and each other, going by Arial's widths for a sample of characters.
 - That each label is plainly nearest its own marker and keeps one place, and that every side is tried before one is left out.

@@ -111,8 +111,12 @@ pub fn shortfall_table(trial: Trial) -> Text {
   text = unicode.format_table(rows, [:left] + numbers + [:left])
   if not has_causes { return text }
 
-  (mean, best) = (mean_setting(trial.schedule), mean_setting(trial.best_case))
-  "{text}\nMean setting: {mean} °C (best case {best} °C)\n"
+  var compared = "best case {mean_setting(trial.best_case)} °C"
+  if trial.margin is not none {
+    compared = "without the margin {mean_setting(trial.plain)} °C, {compared}"
+  }
+
+  "{text}\nMean setting: {mean_setting(trial.schedule)} °C ({compared})\n"
 }
 
 // The exact mean is at most half a hundredth below this, and less than half a hundredth above it.

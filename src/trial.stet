@@ -22,8 +22,8 @@ pub type Trial {
   pub readonly margin: Margin?,
   pub readonly schedule: Schedule,   // what the plant does
   pub readonly best_case: Schedule,  // what it would do with no handicap and no margin
+  pub readonly plain: Schedule,      // what it would do with no margin
   start_alone: Schedule,             // what it would do from the same start, with no other option
-  plain: ProofOnly<Schedule>,        // what it would do with no margin
 }
   claim @loads.size == @network.substations.size
   claim every at in 0..@loads.size {
@@ -118,16 +118,13 @@ pub fn Trial.new(
     steer(network.plant, loads, hours, handicap)
   }
 
-  spec without_margin = plain
   schedule = match margin {
     some(degrees) => add_margin(plain, network.plant, handicap.start, degrees)
     none => plain
   }
 
   if not handicap.is_empty() and margin is some(degrees) {
-    proof margin_heats_in_time(
-      schedule, without_margin, network.plant, loads, hours, handicap, degrees,
-    )
+    proof margin_heats_in_time(schedule, plain, network.plant, loads, hours, handicap, degrees)
   }
 
   Trial {
@@ -139,8 +136,8 @@ pub fn Trial.new(
     margin,
     schedule,
     best_case,
+    plain,
     start_alone,
-    plain: proof_only(without_margin),
   }
 }
 
@@ -248,6 +245,7 @@ pub proof fn margin_does_no_harm(
   claim if Trial.new(network, days, seed, handicap, margin) returns hedged {
     if Trial.new(network, days, seed, handicap) returns plain {
       has_margin(hedged.schedule, plain.schedule, network.plant, handicap.start, margin)
+        and hedged.plain == plain.schedule
         and hedged.loads == plain.loads
         and hedged.best_case == plain.best_case
         and hedged.reading(substation, hour).shortfall()
