@@ -683,3 +683,49 @@ test "a margin can't win back what the ceiling or a cold start costs" with scena
       """,
   )
 }
+
+// One need that's always above the ceiling.
+const over_ceiling_json = `
+  {
+    "plant": {"x_m": 0, "y_m": 0, "floor_c": 60, "ceiling_c": 90, "ramp_c_per_hour": 5},
+    "climate": {"mean_c": -10, "daily_swing_c": 0, "snap_depth_c": 0, "local_spread_c": 0},
+    "substations": [
+      {"name": "Far", "x_m": 5000, "y_m": 0, "pipe_m": 5400, "flow_m_per_s": 1,
+       "needs": [{"outdoor_c": -40, "supply_c": 92.5}]}
+    ]
+  }
+  `
+
+const over_ceiling_table = """
+  Substation  Delay (min)  Hours short  Degree-hours  Worst (°C)  Worst hour
+  Far                  90           24         60.00        2.50  day 1 00:00
+
+  """
+
+test "a folder's path can end in a dot, whether or not it exists yet" with scenarios {
+  (out, exists) = (each("maps/.", "maps/./."), each(false, true))
+  with_tool(() => {
+    write_file("net.json", over_ceiling_json)
+    if exists { write_file("maps/notes.txt", "mine") }
+    expect run_command("net.json --days 1 --seed 1 --out {out}")
+      == CommandResult { stdout: over_ceiling_table }
+    expect first_day_maps("maps").size == 24
+  })
+}
+
+test "the working folder can be spelled ./." with scenarios {
+  with_tool(() => {
+    write_file("net.json", over_ceiling_json)
+    expect run_command("net.json --days 1 --seed 1 --out ./. --margin 3") == CommandResult {
+      stdout: """
+        Substation  Delay (min)  Hours short  Degree-hours  By ceiling  By start  By forecast  Worst (°C)  Worst hour
+        Far                  90           24         60.00       60.00      0.00         0.00        2.50  day 1 00:00
+
+        Mean setting: 89.92 °C (without the margin 89.79 °C, best case 89.79 °C)
+
+        """,
+    }
+
+    expect read_file("day-001-hour-23.svg") is not none
+  })
+}
