@@ -32,7 +32,7 @@ None.
 - A network needs at least one substation, and names have to differ by more than spacing, invisible characters or how an accent was typed. Case counts as a difference. An unknown field is refused.
 - A pipe may be shorter than the straight line to the plant. The map draws every pipe straight.
 - The ranges only keep the arithmetic safe: 100,000 days, temperatures within ±1,000 °C, climate values up to 100 °C, positions within ±100,000 km, pipes up to 1,000 km, and speeds from 0.001 to 1,000 m/s.
-- A run replaces the maps in its folder, and leaves other files alone. A map is any file with a name that some trial would save, even if it's the network file. A run refuses a folder with maps that it wouldn't replace, and waits for another run that's using the folder.
+- A run replaces the maps in its folder, and leaves other files alone. A map is any file with a name that some trial would save, even if it's the network file. A run refuses a folder with maps that it wouldn't replace, and waits for another run that's using the folder, however each spells it.
 - A run that's stopped leaves only some maps replaced, and prints no table. Running it again completes them. Maps aren't synced to disk, so a power cut soon after a run can damage them, and the cure is the same.
 - The map's background is sampled every 20, 10 or 5 pixels, as its patches need. If they're less than 60 pixels apart, or the map is over 1,400 km wide, the colors can be several degrees off, and the map says that they're rough. The needs, the markers and the labels use each substation's exact place.
 - A heading's line that a long seed and all three options would take off the page is squeezed to the map's width.

@@ -153,7 +153,7 @@ The compiler also checks that the code that runs a trial and draws a map can't r
 - That names fit the heading, and stay off the markers and each other, going by Arial's widths for a sample of characters.
 - That each label is plainly nearest its own marker and keeps one place, and that every side is tried before one is left out.
 - The warning about weather past a curve's end.
-- Saving each map under its own name, leaving other files alone, two runs into one folder, and a run that's killed or meets a failing disk.
+- Saving each map under its own name, leaving other files alone, the ways to spell `--out`, two runs into one folder, and a run that's killed or meets a failing disk.
 - That the same inputs and seed give byte-identical maps, by running twice on one machine.
 - That generated networks from across the ranges can be drawn without a crash.
 - The longest trial, of 100,000 days, on one substation. That takes too long for `stet test`, so run `PROGRAM=tmp/coldsnap slow/longest_trial.py`, and again with `--forecast 240 --start 70 --margin 20`.

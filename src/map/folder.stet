@@ -42,7 +42,7 @@ pub fn save_maps(trial: Trial, folder: Path) {
   claim if succeeds { io.save never failed and io.save.calls.size == trial.hours }
 
   io.make_folders(folder)
-  _lock = io.lock("{folder}/")
+  _lock = io.lock("{folder}/.")  // With just a slash, a folder that ends in /. would be invalid.
 
   names = file_names(trial.hours)
   replaced = Set.of(names)
