@@ -729,3 +729,22 @@ test "the working folder can be spelled ./." with scenarios {
     expect read_file("day-001-hour-23.svg") is not none
   })
 }
+
+test "a run that would replace its network file is bad input" with scenarios {
+  (name, arguments) = each(
+    ("day-001-hour-00.svg", "maps/day-001-hour-00.svg --days 1 --out maps"),
+    ("day-002-hour-23.svg", "./maps/../maps/day-002-hour-23.svg --days 2 --out maps/."),
+  )
+  with_tool(() => {
+    write_file("maps/{name}", over_ceiling_json)
+    expect run_command("{arguments} --seed 1") == CommandResult {
+      exit_code: 2,
+      stderr: "coldsnap: \"{name}\" is the network file, and this run would replace it. "
+        + "Move it, or choose another --out\n",
+    }
+
+    expect read_file("maps/{name}") == over_ceiling_json and read_file(map_path("maps", 1)) is none
+    expect run_command("maps/{name} --days 1 --seed 1 --out other")
+      == CommandResult { stdout: over_ceiling_table }
+  })
+}
