@@ -1,7 +1,7 @@
 # Notes
 
 ## Open questions about the spec
-None.
+- **Is a network file fine under the name of a map from a trial of another length?** Take one in `maps/day-002-hour-00.svg`, with `--days 1`. The ticket says that any other name is fine, so the run goes ahead. The other reading is to refuse it as a leftover map, but that message would tell the user to remove their network.
 
 ## Rules that must always hold
 1. A substation's delay is its pipe length divided by its flow speed, rounded up to whole minutes.
@@ -15,6 +15,7 @@ None.
 9. A shortfall's three causes are never negative, and add up exactly to it.
 10. A margin never leaves a substation shorter of heat, in any hour, than it is without one.
 11. Every label on a map is plainly nearest its own substation's marker. From the label's middle, every other marker, the plant's too, is at least one and a half times as far away.
+12. A run never changes the network file that it was given.
 
 ## Other rules
 - A trial starts at midnight. The plant's setting and the outdoor temperature each change at the top of the hour.
@@ -32,7 +33,9 @@ None.
 - A network needs at least one substation, and names have to differ by more than spacing, invisible characters or how an accent was typed. Case counts as a difference. An unknown field is refused.
 - A pipe may be shorter than the straight line to the plant. The map draws every pipe straight.
 - The ranges only keep the arithmetic safe: 100,000 days, temperatures within ±1,000 °C, climate values up to 100 °C, positions within ±100,000 km, pipes up to 1,000 km, and speeds from 0.001 to 1,000 m/s.
-- A run replaces the maps in its folder, and leaves other files alone. A map is any file with a name that some trial would save, even if it's the network file. A run refuses a folder with maps that it wouldn't replace, and waits for another run that's using the folder, however each spells it.
+- A run replaces the maps in its folder, and leaves other files alone. A map is any file with a name that some trial would save, except the network file. A run refuses a folder with maps that it wouldn't replace, and waits for another run that's using the folder, however each spells it.
+- A hard link to the network file counts as the network file. A network file that's in the folder under a name like an unfinished save's, such as `.day-001-hour-00.svg.81f18159b6680b57.saving~`, is also bad input, since saving a map could remove it.
+- No map is saved through a symbolic link. A network file that's named by a link in the folder, which leads out of it, can't be read, so give its real path.
 - A run that's stopped leaves only some maps replaced, and prints no table. Running it again completes them. Maps aren't synced to disk, so a power cut soon after a run can damage them, and the cure is the same.
 - The map's background is sampled every 20, 10 or 5 pixels, as its patches need. If they're less than 60 pixels apart, or the map is over 1,400 km wide, the colors can be several degrees off, and the map says that they're rough. The needs, the markers and the labels use each substation's exact place.
 - A heading's line that a long seed and all three options would take off the page is squeezed to the map's width.

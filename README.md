@@ -16,6 +16,8 @@ This saves maps/day-001-hour-00.svg to maps/day-005-hour-23.svg, and prints a ro
 
 Degree-hours is the sum of the hourly shortfalls. The exit code is 2 for bad input, and 3 if the output couldn't be written.
 
+A run never changes its network file. If a map would replace it, however either path is spelled or linked, that's bad input, and no map is written. Under any other name it can be in `--out`.
+
 **A label on a map is always plainly nearest its own marker.** Measured from the label's middle, every other marker, the plant's too, is at least one and a half times as far away as its own. A label goes above, below or to either side of its marker, and keeps that place through the trial. If no side has room and keeps this rule, the label is left out, and the marker's tooltip still has the name.
 
 By default the plant knows the trial's weather in advance, so **a trial shows the best case**. A slow ramp or a long pipe makes the plant heat up earlier, as the chart under each map shows. What's still short is what no schedule could have supplied, which is a need above the ceiling.
@@ -134,6 +136,10 @@ Shortfalls:
 - A mean setting is over the trial's own hours, to the nearest 0.01 °C, with halves going to the warmer.
 - The table is printed only after as many maps have been saved as the trial has hours.
 
+The network file:
+
+- A map is saved only after the system has been asked whether its path leads to the network file, and hasn't said that it does. A run that's refused for that has saved no map. That the question sees through spellings and links is only tested.
+
 **The proofs cover how a trial is worked out, but not what goes in or how it's shown.** It's only tested that the trial gets the network, days, seed and options that you gave, and that the weather is smooth. It's also only tested that each number and marker ends up in the right row, column and map. The proofs don't show that a run can't crash.
 
 The compiler also checks that the code that runs a trial and draws a map can't read the clock, the system's random numbers or anything else outside.
@@ -154,6 +160,7 @@ The compiler also checks that the code that runs a trial and draws a map can't r
 - That each label is plainly nearest its own marker and keeps one place, and that every side is tried before one is left out.
 - The warning about weather past a curve's end.
 - Saving each map under its own name, leaving other files alone, the ways to spell `--out`, two runs into one folder, and a run that's killed or meets a failing disk.
+- That the network file survives a run, on a real disk, under other spellings and through symbolic and hard links.
 - That the same inputs and seed give byte-identical maps, by running twice on one machine.
 - That generated networks from across the ranges can be drawn without a crash.
 - The longest trial, of 100,000 days, on one substation. That takes too long for `stet test`, so run `PROGRAM=tmp/coldsnap slow/longest_trial.py`, and again with `--forecast 240 --start 70 --margin 20`.

@@ -33,9 +33,9 @@ Options is cli.Cli {
 // The ways that a run can fail. Each one holds the message for the user.
 type Failure = bad_input(Text) | write_failed(Text)
 
-fn read_network(file: cli.File) -> network.Network {
-  source = io.read(file.path()) catch e { fail Failure.bad_input("{e}") }
-  network.parse(source) catch e { fail Failure.bad_input("{file.text()}: {e}") }
+fn read_network(file: Path, as_typed: Str) -> network.Network {
+  source = io.read(file) catch e { fail Failure.bad_input("{e}") }
+  network.parse(source) catch e { fail Failure.bad_input("{as_typed}: {e}") }
 }
 
 fn handicap_for(options: Options, plant: network.Plant) -> Handicap {
@@ -53,13 +53,20 @@ fn run(options: Options) {
   // A table is only printed once every map is saved, and it's of the same trial as they are.
   claim before io.write_stdout(_) { folder.save_maps returned _ }
   claim before report.shortfall_table(tallied) {
-    any folder.save_maps(drawn, _) returned _ { identical(drawn, tallied) }
+    any folder.save_maps(drawn, _, _) returned _ { identical(drawn, tallied) }
   }
 
-  described = read_network(options.network)
+  // The file that the maps keep clear of is the one that was read.
+  claim before folder.save_maps(_, _, kept) { read_network(file: kept) returned _ }
+
+  network_file = options.network.path()
+  described = read_network(network_file, options.network.text())
   handicap = handicap_for(options, described.plant)
   trial = Trial(described, options.days, options.seed, handicap, options.margin)
-  folder.save_maps(trial, options.out.path()) catch e { fail Failure.write_failed("{e}") }
+  folder.save_maps(trial, options.out.path(), network_file) catch e {
+    if e is folder.NetworkInTheWay(_) { fail Failure.bad_input("{e}") }
+    fail Failure.write_failed("{e}")
+  }
 
   for warning in report.curve_warnings(trial) {
     Log.line("coldsnap: warning: {system.unquoted_line(warning)}")

@@ -1,4 +1,5 @@
 // Saves a trial's maps, one file for each hour.
+import file_trees
 import io
 import /src/trial { Trial, most_days }
 import ./page
@@ -8,6 +9,14 @@ pub data LeftoverMap { name: Text }
 LeftoverMap is Shown {
   fn text(self) -> LogLine {
     "{@name} is from a trial of another length. Remove the old maps, or choose another --out"
+  }
+}
+
+pub data NetworkInTheWay { name: Text }
+
+NetworkInTheWay is Shown {
+  fn text(self) -> LogLine {
+    "{@name} is the network file, and this run would replace it. Move it, or choose another --out"
   }
 }
 
@@ -34,25 +43,50 @@ fn is_map_name(name: Str) -> Bool {
     and name == file_name(day, digits.size, hour)
 }
 
-// Replaces an earlier trial's maps. It refuses to start if any would be left over, since they'd
-// look like part of this trial.
-pub fn save_maps(trial: Trial, folder: Path) {
+fn path_in(folder: Path, name: Str) -> Path { "{folder}/{name}" }
+
+// The limits let a link out of the folder lead only to the network file. So one that's denied leads
+// somewhere else, and no save will follow it.
+fn is_network(path: Path, network_file: Path) -> Bool {
+  io.is_same_file(path.any_links(), network_file) catch io.Error { reason: :denied, .. } { false }
+}
+
+// Replaces an earlier trial's maps. It refuses to start if one is the network file, or if any would
+// be left over, since they'd look like part of this trial.
+pub fn save_maps(trial: Trial, folder: Path, network_file: Path) {
   // Nothing is removed or renamed, and no map is lost without a failure.
-  claim never uses files except [io.make_folders, io.lock, io.list_names, io.save]
+  claim never uses files except [io.make_folders, io.lock, io.list_names, io.is_same_file, io.save]
   claim if succeeds { io.save never failed and io.save.calls.size == trial.hours }
+
+  // No map is saved over the network file, and a run that's refused for that has saved none.
+  claim before io.save(map, _) { is_network(map, network_file) returned false }
+  claim if fails NetworkInTheWay(_) { io.save never called }
 
   io.make_folders(folder)
   _lock = io.lock("{folder}/.")  // With just a slash, a folder that ends in /. would be invalid.
 
   names = file_names(trial.hours)
+  found = io.list_names(folder)
+
+  // A save also removes what it takes for the hidden file of an earlier, unfinished one.
+  at_risk = names + found.filter(name => file_trees.is_unfinished(name))
+  for at, name in at_risk {
+    invariant every seen in 0..at {
+      is_network(path_in(folder, at_risk[seen]), network_file) returned false
+    }
+
+    if is_network(path_in(folder, name), network_file) { fail NetworkInTheWay { name } }
+  }
+
   replaced = Set.of(names)
-  for name in io.list_names(folder) {
-    if not replaced.has(name) and is_map_name(name) { fail LeftoverMap { name } }
+  for name in found {
+    if replaced.has(name) or not is_map_name(name) { continue }
+    if not is_network(path_in(folder, name), network_file) { fail LeftoverMap { name } }
   }
 
   layout = page.Layout.of(trial)
   for hour, name in names {
     // The seed can make a map again, so it isn't worth a sync.
-    io.save("{folder}/{name}", page.draw(trial, layout, hour), durable: false)
+    io.save(path_in(folder, name), page.draw(trial, layout, hour), durable: false)
   }
 }
