@@ -132,6 +132,26 @@ test "names that don't fit in the heading are counted" {
     == "Short of heat: {"a".repeat(50)} and 2 more"
 }
 
+// The heading of a map on which `short` of the substations are underheated.
+fn heading_of(short: Int, total: Int) -> Text {
+  var network = village()
+  network.climate = Climate { mean_c: -30, daily_swing_c: 0, snap_depth_c: 0, local_spread_c: 0 }
+  (mill, farm) = (network.substations[0], network.substations[1])
+  network.substations = List.filled_by(total, at => {
+    Substation { ..if at < short { farm } else { mill }, name: "S{at}" }
+  })
+
+  svg = page_of(Trial(network, 1, 7), 0)
+  summary = between(svg, `<text class="note" x="24" y="47">`, "<")
+  "{summary}\n{between(svg, `<text class="roll" x="24" y="63">`, "<")}"
+}
+
+test "a heading's counts have their thousands commas" {
+  [summary, roll] = heading_of(1200, 1200).lines() else panic("it has two lines")
+  expect summary.ends_with(" · 1,200 of 1,200 substations underheated")
+  expect roll.ends_with(", S18 and 1,181 more")
+}
+
 // What each label's name covers, as a viewer draws it.
 fn name_areas(svg: Str) -> List<Area> {
   svg.split_text("<text class=\"label")[1..].map(label => {
