@@ -38,6 +38,7 @@
 - No map is saved through a symbolic link. A network file that's named by a link in the folder, which leads out of it, can't be read, so give its real path.
 - A run that's stopped leaves only some maps replaced, and prints no table. Running it again completes them. Maps aren't synced to disk, so a power cut soon after a run can damage them, and the cure is the same.
 - The map's background is sampled every 20, 10 or 5 pixels, as its patches need. If they're less than 60 pixels apart, or the map is over 1,400 km wide, the colors can be several degrees off, and the map says that they're rough. The needs, the markers and the labels use each substation's exact place.
+- Every count of substations on a map has its thousands commas. The table's numbers have none.
 - A heading's line that a long seed and all three options would take off the page is squeezed to the map's width.
 - Rule 11 is measured on the map as it's drawn, to a tenth of a pixel, so a substation that shares its spot with another or with the plant has no label.
 - A label's room is estimated for Arial, so in a wider font labels may touch, but markers are always painted over them. Each marker has a tooltip with its name, its need and what it received.

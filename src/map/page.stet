@@ -32,7 +32,7 @@ pub fn draw(trial: Trial, layout: Layout, hour: Size) -> Text uses nothing {
   setting = trial.schedule.setting_at(hour * 60)
   summary = "Seed {trial.weather.seed}{options_note(trial)} · "
     + "plant set to {setting} °C · "
-    + "{short.size} of {total.with_noun("substation", "substations")} underheated"
+    + "{short.size.with_commas()} of {total.with_noun("substation", "substations")} underheated"
 
   // The markers come after all else on the map, so that nothing hides one.
   svg: Html = """
@@ -89,7 +89,7 @@ fn roll_call(names: [Text]) -> Text {
   for at, name in names {
     line.add(if at == 0 { "Short of heat: {name}" } else { ", {name}" })
     left_out = names.size - at - 1
-    longer = if left_out > 0 { "{line} and {left_out} more" } else { line }
+    longer = if left_out > 0 { "{line} and {left_out.with_commas()} more" } else { line }
     if lettering.width_of(longer) > map_area.width { break }
     fitting = longer
   }

@@ -150,6 +150,8 @@ test "a heading's counts have their thousands commas" {
   [summary, roll] = heading_of(1200, 1200).lines() else panic("it has two lines")
   expect summary.ends_with(" · 1,200 of 1,200 substations underheated")
   expect roll.ends_with(", S18 and 1,181 more")
+  expect heading_of(999, 1000).contains(" · 999 of 1,000 substations underheated")
+  expect roll_call(List.filled(1200, "W".repeat(99))) == "Short of heat: 1,200 substations"
 }
 
 // What each label's name covers, as a viewer draws it.
