@@ -138,7 +138,7 @@ Shortfalls:
 
 The network file:
 
-- A map is saved only after the system has been asked whether its path leads to the network file, and hasn't said that it does. A run that's refused for that has saved no map. That the question sees through spellings and links is only tested.
+- No map is saved at a path unless a check has found that it isn't the network file, and a run that's refused for that has saved no map. The check itself is only tested.
 
 **The proofs cover how a trial is worked out, but not what goes in or how it's shown.** It's only tested that the trial gets the network, days, seed and options that you gave, and that the weather is smooth. It's also only tested that each number and marker ends up in the right row, column and map. The proofs don't show that a run can't crash.
 
@@ -156,6 +156,7 @@ The compiler also checks that the code that runs a trial and draws a map can't r
   - with a forecast, a start and both, each with and without a margin, and with a margin alone, that the settings, the tooltips' causes, the table, the means and the best case's line match a plain model, and that the heading names the options
 - That with no option, the example's table and maps are byte for byte what they were before there were options, and with a forecast, a start or both, what they were before there was a margin. Its maps with a margin haven't changed either.
 - That the background paints each place's own temperature, to within a tenth of `local_spread_c` plus a hundredth of `snap_depth_c`, or else the map says that its colors are rough.
+- That the heading's counts have their thousands commas.
 - That names fit the heading, and stay off the markers and each other, going by Arial's widths for a sample of characters.
 - That each label is plainly nearest its own marker and keeps one place, and that every side is tried before one is left out.
 - The warning about weather past a curve's end.
