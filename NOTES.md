@@ -1,8 +1,5 @@
 # Notes
 
-## Open questions about the spec
-- **Is a network file fine under the name of a map from a trial of another length?** Take one in `maps/day-002-hour-00.svg`, with `--days 1`. The ticket says that any other name is fine, so the run goes ahead. The other reading is to refuse it as a leftover map, but that message would tell the user to remove their network.
-
 ## Rules that must always hold
 1. A substation's delay is its pipe length divided by its flow speed, rounded up to whole minutes.
 2. The plant's setting never goes below its floor or above its ceiling.
@@ -33,7 +30,7 @@
 - A network needs at least one substation, and names have to differ by more than spacing, invisible characters or how an accent was typed. Case counts as a difference. An unknown field is refused.
 - A pipe may be shorter than the straight line to the plant. The map draws every pipe straight.
 - The ranges only keep the arithmetic safe: 100,000 days, temperatures within ±1,000 °C, climate values up to 100 °C, positions within ±100,000 km, pipes up to 1,000 km, and speeds from 0.001 to 1,000 m/s.
-- A run replaces the maps in its folder, and leaves other files alone. A map is any file with a name that some trial would save, except the network file. A run refuses a folder with maps that it wouldn't replace, and waits for another run that's using the folder, however each spells it.
+- A run replaces the maps in its folder, and leaves other files alone. A map is any file with a name that some trial would save, except the network file, which may be named like a map of a trial of another length. A run refuses a folder with maps that it wouldn't replace, and waits for another run that's using the folder, however each spells it.
 - A hard link to the network file counts as the network file. A network file that's in the folder under a name like an unfinished save's, such as `.day-001-hour-00.svg.81f18159b6680b57.saving~`, is also bad input, since saving a map could remove it.
 - No map is saved through a symbolic link. A network file that's named by a link in the folder, which leads out of it, can't be read, so give its real path.
 - A run that's stopped leaves only some maps replaced, and prints no table. Running it again completes them. Maps aren't synced to disk, so a power cut soon after a run can damage them, and the cure is the same.
