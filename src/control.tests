@@ -1,9 +1,6 @@
+import ./samples { HandicapSketch, Need, ShortDelay, plant_with }
 import ./schedule { plan }
 import ./units { Degrees, Delay }
-
-fn plant_with(ramp_c_per_hour: Difference) -> Plant {
-  Plant { x_m: 0, y_m: 0, floor_c: 70, ceiling_c: 100, ramp_c_per_hour }
-}
 
 fn steer_one(ramp: Difference, delay: Delay, needs: List<Celsius>, handicap: Handicap) -> Schedule {
   steer(plant_with(ramp), [Load { delay, needs }], needs.size, handicap)
@@ -38,27 +35,14 @@ test "a plant that can't ramp keeps its first setting" {
 
 const trial_hours = 8
 
-type Need = Int where 60 <= it <= 110
-type ShortDelay = Int where 0 <= it <= 600
-type ShortForecast = Int where 0 <= it <= 20
-type Start = Int where 70 <= it <= 100
-
 // A delay can be longer than the trial, and a forecast longer than both.
 data Drawn {
   ramp_tenths: u8,
   loads: [(ShortDelay, Bool, [Need; trial_hours]); 3],
-  forecast: ShortForecast?,
-  start: Start?,
+  asked: HandicapSketch,
 }
 
 fn Drawn.plant(self) -> Plant { plant_with(Degrees.units(Int(@ramp_tenths) * 10)) }
-
-fn Drawn.handicap(self) -> Handicap {
-  Handicap {
-    forecast: @forecast.map(ahead => Forecast(ahead)),
-    start: @start.map(start => Celsius(start)),
-  }
-}
 
 fn Drawn.all_loads(self) -> List<Load> {
   @loads.map(((minutes, is_whole_hours, needs)) => Load {
@@ -68,10 +52,11 @@ fn Drawn.all_loads(self) -> List<Load> {
 }
 
 fn Drawn.last_known(self, hour: Int) -> Int {
-  if @forecast is some(ahead) { max(hour + ahead, 0) } else { trial_hours }
+  if @asked.forecast is some(ahead) { max(hour + ahead, 0) } else { trial_hours }
 }
 
-// The ticket's rule, minute by minute, in hundredths of a degree.
+// In hundredths of a degree, the coolest setting from which the plant could ramp to every minute's
+// known or expected need whose water leaves in this hour or later.
 fn Drawn.model_aim(self, hour: Int) -> Int {
   var aim = 7000
   for load in @all_loads() {
@@ -87,11 +72,11 @@ fn Drawn.model_aim(self, hour: Int) -> Int {
 }
 
 test "the choices match a minute-by-minute model" (drawn: Drawn) {
-  schedule = steer(drawn.plant(), drawn.all_loads(), trial_hours, drawn.handicap())
+  schedule = steer(drawn.plant(), drawn.all_loads(), trial_hours, drawn.asked.handicap())
   ramp = drawn.plant().ramp_c_per_hour.units
-  var setting = drawn.start.map(start => start * 100)
+  var setting = drawn.asked.start.map(start => start.units)
   for hour in -schedule.lead_hours..trial_hours {
-    if hour >= 0 or drawn.start is none {
+    if hour >= 0 or drawn.asked.start is none {
       aim = drawn.model_aim(hour)
       setting = if setting is some(last) { aim.clamp(last - ramp, last + ramp) } else { aim }
     }
@@ -108,7 +93,7 @@ test "with no handicap, choosing each hour gives the best case" (drawn: Drawn) {
 }
 
 test "other weather past the forecast changes no setting so far" (drawn: Drawn, other: Need) {
-  schedule = steer(drawn.plant(), drawn.all_loads(), trial_hours, drawn.handicap())
+  schedule = steer(drawn.plant(), drawn.all_loads(), trial_hours, drawn.asked.handicap())
   for now in 0..schedule.settings.size {
     var loads = drawn.all_loads()
     for edit load in loads {
@@ -117,7 +102,7 @@ test "other weather past the forecast changes no setting so far" (drawn: Drawn, 
       }
     }
 
-    expect steer(drawn.plant(), loads, trial_hours, drawn.handicap()).settings[..now + 1]
+    expect steer(drawn.plant(), loads, trial_hours, drawn.asked.handicap()).settings[..now + 1]
       == schedule.settings[..now + 1]
   }
 }

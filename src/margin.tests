@@ -1,3 +1,4 @@
+import ./samples { plant_with }
 import ./units { Difference }
 
 fn hotter(
@@ -6,8 +7,7 @@ fn hotter(
   margin: Margin,
   plain: List<Celsius>,
 ) -> List<Celsius> {
-  plant = Plant { x_m: 0, y_m: 0, floor_c: 70, ceiling_c: 100, ramp_c_per_hour: ramp }
-  add_margin(Schedule { lead_hours: 2, settings: plain }, plant, start, margin).settings
+  add_margin(Schedule { lead_hours: 2, settings: plain }, plant_with(ramp), start, margin).settings
 }
 
 test "every choice is hotter, also before the trial and at the floor" {

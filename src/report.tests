@@ -1,19 +1,13 @@
-import ./control { Forecast, Handicap }
+import ./control { Handicap }
 import ./margin { Margin }
 import ./network { Network }
-import ./samples { Sketch, network_of, village }
+import ./samples { HandicapSketch, Sketch, network_of, still_climate, village }
 import ./weather { Climate, Place, Weather }
 
 // The same weather everywhere and every day: 2 degrees below the mean at 03:00, and 2 above it at
 // 15:00.
 fn plain_trial(mean_c: i8, handicap: Handicap = Handicap {}) -> Trial {
-  climate = Climate {
-    mean_c: Degrees(mean_c),
-    daily_swing_c: 2,
-    snap_depth_c: 0,
-    local_spread_c: 0,
-  }
-
+  climate = still_climate(Degrees(mean_c), daily_swing_c: 2)
   Trial(Network { ..village(), climate }, 2, 1, handicap)
 }
 
@@ -44,9 +38,6 @@ test "a mean leaves out the hours before the trial, and its halves go to the war
   expect mean_setting(Schedule { lead_hours: 0, settings: [-5, -5.01, -5.01] }) == -5.01
 }
 
-type Start = Degrees where 70 <= it <= 100
-type ShortForecast = Int where 0 <= it <= 12
-
 // The figures in the table's last line.
 fn printed_means(trial: Trial) -> List<F64> {
   (_, some(means)) = shortfall_table(trial).cut_text("Mean setting:") else panic("it has options")
@@ -56,15 +47,10 @@ fn printed_means(trial: Trial) -> List<F64> {
 test "the first two means differ by what the margin adds, whatever the other options" (
   sketches: [Sketch; 3],
   seed: u64,
-  forecast: ShortForecast?,
-  start: Start?,
+  asked: HandicapSketch,
   margin: Margin,
 ) {
-  handicap = Handicap {
-    forecast: forecast.map(ahead => Forecast(ahead)),
-    start: start.map(held => Celsius(held)),
-  }
-
+  handicap = asked.handicap()
   hedged = Trial(network_of(sketches), 1, seed, handicap, margin)
   plain = Trial(network_of(sketches), 1, seed, handicap)
   neither = Trial(network_of(sketches), 1, seed)

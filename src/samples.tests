@@ -1,9 +1,12 @@
-// A small network for the other tests. Mill never needs more than the plant's ceiling, and Farm
-// does below -11.54 degrees.
-import ./network { Network, Plant, Substation }
+// Networks, plants, climates and options for the other tests to share.
+import ./control { Forecast, Handicap }
 import ./curve { Point }
-import ./units { Degrees, Meters }
+import ./network { Network, Plant, Substation }
+import ./units { Celsius, Degrees, Difference, Meters }
+import ./weather { Climate }
 
+// A small network. Mill never needs more than the plant's ceiling, and Farm does below -11.54
+// degrees.
 pub const village_json = `
   {
     "plant": {"x_m": 0, "y_m": 0, "floor_c": 70, "ceiling_c": 100, "ramp_c_per_hour": 2},
@@ -17,6 +20,32 @@ pub const village_json = `
   `
 
 pub fn village() -> Network { network.parse(village_json) }
+
+pub fn plant_with(ramp: Difference) -> Plant {
+  Plant { x_m: 0, y_m: 0, floor_c: 70, ceiling_c: 100, ramp_c_per_hour: ramp }
+}
+
+// It has no snaps and no patches, so only the time of day can change the weather.
+pub fn still_climate(mean_c: Degrees, daily_swing_c: Degrees = 0) -> Climate {
+  Climate { mean_c, daily_swing_c, snap_depth_c: 0, local_spread_c: 0 }
+}
+
+// For a test to generate. A need can be on either side of `plant_with`'s floor and ceiling.
+pub type Need = Int where 60 <= it <= 110
+pub type ShortDelay = Int where 0 <= it <= 600
+
+type Start = Degrees where 70 <= it <= 100
+type ShortForecast = Int where 0 <= it <= 20
+
+// A forecast and a start that suit any of the plants here, for a test to generate.
+pub data HandicapSketch { forecast: ShortForecast?, start: Start? }
+
+pub fn HandicapSketch.handicap(self) -> Handicap {
+  Handicap {
+    forecast: @forecast.map(ahead => Forecast(ahead)),
+    start: @start.map(held => Celsius(held)),
+  }
+}
 
 type Supply = Int where 60 <= it <= 130
 type ColdEnd = Int where -30 <= it <= -5
@@ -41,6 +70,5 @@ pub fn network_of(sketches: [Sketch]) -> Network {
     }
   })
 
-  plant = Plant { x_m: 700, y_m: -1900, floor_c: 70, ceiling_c: 100, ramp_c_per_hour: 2 }
-  Network { plant, substations }
+  Network { plant: Plant { ..plant_with(2), x_m: 700, y_m: -1900 }, substations }
 }

@@ -1,8 +1,5 @@
+import ./samples { Need, ShortDelay, plant_with }
 import ./units { Degrees }
-
-fn plant_with(ramp_c_per_hour: Difference) -> Plant {
-  Plant { x_m: 0, y_m: 0, floor_c: 70, ceiling_c: 100, ramp_c_per_hour }
-}
 
 fn plan_one(ramp: Difference, delay: Delay, needs: List<Celsius>) -> Schedule {
   plan(plant_with(ramp), [Load { delay, needs }], needs.size)
@@ -47,9 +44,6 @@ fn model_setting(plant: Plant, loads: [Load], hour: Int) -> Int {
 
   lowest
 }
-
-type Need = Int where 60 <= it <= 110
-type ShortDelay = Int where 0 <= it <= 400
 
 test "the schedule matches a minute-by-minute model" (
   ramp_tenths: u8,

@@ -1,5 +1,5 @@
 import ./control { Forecast }
-import ./samples { Sketch, network_of, village }
+import ./samples { HandicapSketch, Sketch, network_of, village }
 import ./units { Celsius }
 
 test "water that's too cool for a single minute of the hour is a shortfall" {
@@ -82,21 +82,13 @@ test "each cause is the difference between two whole trials" (seed: u64) {
   }
 }
 
-type Start = Degrees where 70 <= it <= 100
-type ShortForecast = Int where 0 <= it <= 12
-
 test "a margin keeps the plant's limits, leaves nobody shorter, and only changes By forecast" (
   sketches: [Sketch; 3],
   seed: u64,
-  forecast: ShortForecast?,
-  start: Start?,
+  asked: HandicapSketch,
   margin: Margin,
 ) {
-  handicap = Handicap {
-    forecast: forecast.map(ahead => Forecast(ahead)),
-    start: start.map(held => Celsius(held)),
-  }
-
+  handicap = asked.handicap()
   plain = Trial(network_of(sketches), 1, seed, handicap)
   trial = Trial(network_of(sketches), 1, seed, handicap, margin)
   expect trial.loads == plain.loads and trial.best_case == plain.best_case

@@ -1,4 +1,4 @@
-import /src/samples { village }
+import /src/samples { still_climate, village }
 import /src/trial { Trial }
 import /src/units { Degrees, Meters }
 import /src/weather { Place }
@@ -20,13 +20,12 @@ test "the bands cover any climate" (climate: Climate) {
 }
 
 test "weather that's the same everywhere is one band" {
-  still = Climate { mean_c: -5, daily_swing_c: 0, snap_depth_c: 0, local_spread_c: 0 }
-  svg = draw(Weather(still, 1), Frame.around(village()), 0)
+  svg = draw(Weather(still_climate(-5), 1), Frame.around(village()), 0)
   expect svg.text().count("<path") == 1 and svg.text().contains("784 632")
 }
 
 test "the coldest and the warmest hour both have their own color" {
-  swinging = Climate { mean_c: 0, daily_swing_c: 5, snap_depth_c: 0, local_spread_c: 0 }
+  swinging = still_climate(0, daily_swing_c: 5)
   (hour, band) = each((3, 0), (15, 9))
   svg = draw(Weather(swinging, 1), Frame.around(village()), hour)
   expect svg.text().count("<path") == 1 and svg.text().contains("{Bands.of(swinging).color(band)}")

@@ -1,7 +1,7 @@
 import /src/control { Handicap }
 import /src/margin { Margin }
 import /src/network { Network, Plant, Substation }
-import /src/samples { Sketch, network_of, village }
+import /src/samples { Sketch, network_of, still_climate, village }
 import /src/units { Meters }
 import /src/weather { Climate }
 import ./arial { drawn_width, measured_chars }
@@ -103,7 +103,7 @@ test "a heading that a margin makes too long is squeezed to the map's width" {
 
 test "with a margin alone, the markers follow the hotter schedule, and give the causes" {
   var network = village()
-  network.climate = Climate { mean_c: -14, daily_swing_c: 0, snap_depth_c: 0, local_spread_c: 0 }
+  network.climate = still_climate(-14)
   trial = Trial(network, 1, 7, margin: 3)
   expect page_of(trial, 0).contains(
     "<title>Farm: needs 104.00 °C, receives 100.00 °C; "
@@ -116,7 +116,7 @@ test "with a margin alone, the markers follow the hotter schedule, and give the 
 
 test "with a handicap, only an underheated marker's tooltip gives the causes" {
   var network = village()
-  network.climate = Climate { mean_c: -14, daily_swing_c: 0, snap_depth_c: 0, local_spread_c: 0 }
+  network.climate = still_climate(-14)
   svg = page_of(Trial(network, 1, 7, Handicap { start: 85 }), 0)
   expect svg.contains("<title>Mill: needs 81.00 °C, receives 85.00 °C</title>")
   expect svg.contains(
@@ -135,7 +135,7 @@ test "names that don't fit in the heading are counted" {
 // The heading of a map on which `short` of the substations are underheated.
 fn heading_of(short: Int, total: Int) -> Text {
   var network = village()
-  network.climate = Climate { mean_c: -30, daily_swing_c: 0, snap_depth_c: 0, local_spread_c: 0 }
+  network.climate = still_climate(-30)
   (mill, farm) = (network.substations[0], network.substations[1])
   network.substations = List.filled_by(total, at => {
     Substation { ..if at < short { farm } else { mill }, name: "S{at}" }
@@ -194,7 +194,7 @@ fn crowded_page(letter: Char, longest: Int, rise: Int = 100) -> Text {
     y_m: Meters(at * rise),
   })
 
-  network.climate = Climate { mean_c: -30, daily_swing_c: 0, snap_depth_c: 0, local_spread_c: 0 }
+  network.climate = still_climate(-30)
   page_of(Trial(network, 1, 7), 0)
 }
 
