@@ -4,6 +4,7 @@ import /src/units { Degrees, Meters }
 import /src/weather { Place }
 import ./even_odd { encloses }
 import ./page
+import ./read_back { Layer, layers_of }
 
 test "the grid covers the map" {
   cell = each(cell_sizes)
@@ -29,28 +30,6 @@ test "the coldest and the warmest hour both have their own color" {
   (hour, band) = each((3, 0), (15, 9))
   svg = draw(Weather(swinging, 1), Frame.around(village()), hour)
   expect svg.text().count("<path") == 1 and svg.text().contains("{Bands.of(swinging).color(band)}")
-}
-
-// A band as it's read back from the SVG. Its outlines are in pixels.
-data Layer { fill: Text, outlines: List<List<Spot>> }
-
-fn attribute(element: Str, name: Str) -> Str {
-  (_, some(rest)) = element.cut_text(" {name}=\"") else panic("a band has this attribute")
-  rest.cut('"').0
-}
-
-fn layers_of(svg: Str) -> List<Layer> {
-  svg.lines().filter(line => line.contains(`class="band"`)).map(line => {
-    outlines = attribute(line, "d").split('z').filter(part => not part.is_empty()).map(part => {
-      numbers = part.trim_prefix("M").words().map(word => word.to_float() else panic("a number"))
-      List.filled_by(numbers.size / 2, at => Spot {
-        column: numbers[2 * at],
-        row: numbers[2 * at + 1],
-      })
-    })
-
-    Layer { fill: attribute(line, "fill"), outlines }
-  })
 }
 
 // The band whose color a reader sees here, which is the last to be painted.

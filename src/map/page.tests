@@ -6,17 +6,11 @@ import /src/units { Meters }
 import /src/weather { Climate }
 import ./arial { drawn_width, measured_chars }
 import ./frame { map_area }
-import ./read_back { between, misleading_labels, number }
+import ./read_back {
+  marked, misleading_labels, name_areas, roll_line, summary_line, triangle_areas,
+}
 
 fn page_of(trial: Trial, hour: Size) -> Text { draw(trial, Layout.of(trial), hour) }
-
-// The tooltips of the markers that have this class.
-fn marked(svg: Str, class: Str) -> List<Text> {
-  svg.lines().filter(line => line.starts_with("<path class=\"{class}\"")).map(line => {
-    (_, some(rest)) = line.cut_text("<title>") else panic("a marker has a tooltip")
-    Text(rest.cut(':').0)
-  })
-}
 
 test "a map marks exactly the substations that some minute left short" {
   trial = Trial(village(), 2, 7)
@@ -132,8 +126,8 @@ test "names that don't fit in the heading are counted" {
     == "Short of heat: {"a".repeat(50)} and 2 more"
 }
 
-// The heading of a map on which `short` of the substations are underheated.
-fn heading_of(short: Int, total: Int) -> Text {
+// A map on which `short` of the substations are underheated.
+fn page_with(short: Int, total: Int) -> Text {
   var network = village()
   network.climate = still_climate(-30)
   (mill, farm) = (network.substations[0], network.substations[1])
@@ -141,34 +135,15 @@ fn heading_of(short: Int, total: Int) -> Text {
     Substation { ..if at < short { farm } else { mill }, name: "S{at}" }
   })
 
-  svg = page_of(Trial(network, 1, 7), 0)
-  summary = between(svg, `<text class="note" x="24" y="47">`, "<")
-  "{summary}\n{between(svg, `<text class="roll" x="24" y="63">`, "<")}"
+  page_of(Trial(network, 1, 7), 0)
 }
 
 test "a heading's counts have their thousands commas" {
-  [summary, roll] = heading_of(1200, 1200).lines() else panic("it has two lines")
-  expect summary.ends_with(" · 1,200 of 1,200 substations underheated")
-  expect roll.ends_with(", S18 and 1,181 more")
-  expect heading_of(999, 1000).contains(" · 999 of 1,000 substations underheated")
+  svg = page_with(1200, 1200)
+  expect summary_line(svg).ends_with(" · 1,200 of 1,200 substations underheated")
+  expect roll_line(svg).ends_with(", S18 and 1,181 more")
+  expect summary_line(page_with(999, 1000)).ends_with(" · 999 of 1,000 substations underheated")
   expect roll_call(List.filled(1200, "W".repeat(99))) == "Short of heat: 1,200 substations"
-}
-
-// What each label's name covers, as a viewer draws it.
-fn name_areas(svg: Str) -> List<Area> {
-  svg.split_text("<text class=\"label")[1..].map(label => {
-    width = drawn_width(between(label, ">", "<"))
-    (x, y) = (number(between(label, "x=\"", "\"")), number(between(label, "y=\"", "\"")))
-    Area { left: x - width / 2.0, top: y - 10.0, width, height: 13.0 }
-  })
-}
-
-// What each underheated marker covers. Its path starts at the triangle's lowest corner.
-fn triangle_areas(svg: Str) -> List<Area> {
-  svg.split_text("<path class=\"underheated\"")[1..].map(marker => {
-    [x, y] = between(marker, "d=\"M", "l").words().map(word => number(word)) else panic("a point")
-    Area { left: x - 10.0, top: y - 17.0, width: 20.0, height: 17.0 }
-  })
 }
 
 test "a name in capitals doesn't cover its substation's shortfall marker" {
@@ -228,7 +203,7 @@ test "every label is plainly nearest its own marker" (pairs: [(Sketch, i8, i8, N
 
 test "in any letters, the heading fits the page, and names or counts everyone who's short" {
   svg = crowded_page(each(measured_chars()), each(8, 24, 120))
-  roll = between(between(svg, `<text class="roll"`, "/text>"), ">", "<")
+  roll = roll_line(svg)
   expect drawn_width(roll) <= map_area.width
   if roll != "Short of heat: 30 substations" {
     (named, more) = roll.trim_suffix(" more").cut_text(" and ")
