@@ -108,6 +108,20 @@ def check_schedule(maps):
     assert max(abs(a - b) for a, b in zip(settings, settings[1:])) == RAMP
 
 
+def expected_row(substation, shortfalls, causes=()):
+    """A row of the table, from each hour's shortfall, and its three causes if the table shows them."""
+    worst = max(shortfalls)
+    return [
+        substation["name"],
+        str(delay_of(substation)),
+        str(sum(shortfall > 0 for shortfall in shortfalls)),
+        f"{sum(shortfalls):.2f}",
+        *(f"{sum(column):.2f}" for column in zip(*causes)),
+        f"{worst:.2f}",
+        hour_label(shortfalls.index(worst)) if worst else "-",
+    ]
+
+
 def check_marks_and_table(maps, substations, table):
     rows = [line.split(maxsplit=5) for line in table.splitlines()[1:]]
     assert len(rows) == len(substations)
@@ -127,14 +141,7 @@ def check_marks_and_table(maps, substations, table):
 
         worst = max(shortfalls)
         ties += worst > 0 and shortfalls.count(worst) > 1
-        assert row == [
-            substation["name"],
-            str(delay),
-            str(sum(shortfall > 0 for shortfall in shortfalls)),
-            f"{sum(shortfalls):.2f}",
-            f"{worst:.2f}",
-            hour_label(shortfalls.index(worst)) if worst else "-",
-        ], row
+        assert row == expected_row(substation, shortfalls), row
 
     assert ties > 0
 
@@ -362,16 +369,7 @@ def check_causes_and_table(maps, substations, table, schedules):
             shortfalls.append(in_all)
             all_causes.append(causes)
 
-        worst = max(shortfalls)
-        assert row == [
-            substation["name"],
-            str(delay),
-            str(sum(shortfall > 0 for shortfall in shortfalls)),
-            f"{sum(shortfalls):.2f}",
-            *(f"{sum(column):.2f}" for column in zip(*all_causes)),
-            f"{worst:.2f}",
-            hour_label(shortfalls.index(worst)) if worst else "-",
-        ], row
+        assert row == expected_row(substation, shortfalls, all_causes), row
 
     return [any(row[column] != "0.00" for row in rows) for column in (4, 5, 6)]
 
