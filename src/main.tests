@@ -158,6 +158,7 @@ test "a bad forecast, start or margin is refused by name, and no map is written"
     ("--start", ""),
     ("--margin", "20.01"),
     ("--margin", "-0.01"),
+    ("--margin", "-1"),
     ("--margin", "2.505"),
     ("--margin", "hot"),
     ("--margin", ""),
@@ -206,314 +207,15 @@ test "a network that's missing or wrong is refused" with scenarios {
   })
 }
 
-// The weather never changes, and Far needs more than the ceiling.
-const steady_json = `
-  {
-    "plant": {"x_m": 0, "y_m": 0, "floor_c": 70, "ceiling_c": 100, "ramp_c_per_hour": 5},
-    "climate": {"mean_c": -10, "daily_swing_c": 0, "snap_depth_c": 0, "local_spread_c": 0},
-    "substations": [
-      {"name": "Near", "x_m": 0, "y_m": 0, "pipe_m": 0, "flow_m_per_s": 1,
-       "needs": [{"outdoor_c": -40, "supply_c": 90}]},
-      {"name": "Far", "x_m": 5000, "y_m": 0, "pipe_m": 5400, "flow_m_per_s": 1,
-       "needs": [{"outdoor_c": -40, "supply_c": 103}]}
-    ]
-  }
-  `
-
-test "a cold start leaves substations short until the ramp catches up" with scenarios {
-  expect_table(
-    steady_json,
-    "--days 1 --seed 1 --start 70",
-    """
-      Substation  Delay (min)  Hours short  Degree-hours  By ceiling  By start  By forecast  Worst (°C)  Worst hour
-      Near                  0            3         30.00        0.00     30.00         0.00       15.00  day 1 00:00
-      Far                  90           24        207.00       72.00    135.00         0.00       33.00  day 1 00:00
-
-      Mean setting: 96.67 °C (best case 99.79 °C)
-
-      """,
-  )
-}
-
 test "a start above the ceiling and a forecast of 241 hours are bad input" with scenarios {
   (option, message) = each(
     ("--start 100.01", "--start must be from the plant's floor to its ceiling, 70.00 to 100.00"),
     ("--forecast 241", "--forecast must be 0 to 240 (see --help)"),
   )
   with_tool(() => {
-    write_file("net.json", steady_json)
-    expect run_command("net.json --days 1 --seed 1 --out maps {option}")
+    expect run_command("village.json {one_day} {option}")
       == CommandResult { exit_code: 2, stderr: "coldsnap: {message}\n" }
   })
-}
-
-// Only the time of day changes the weather, and the ramp never holds the plant back.
-const swinging_json = `
-  {
-    "plant": {"x_m": 0, "y_m": 0, "floor_c": 60, "ceiling_c": 120, "ramp_c_per_hour": 50},
-    "climate": {"mean_c": -10, "daily_swing_c": 10, "snap_depth_c": 0, "local_spread_c": 0},
-    "substations": [
-      {"name": "Far", "x_m": 7000, "y_m": 0, "pipe_m": 7200, "flow_m_per_s": 1,
-       "needs": [{"outdoor_c": -20, "supply_c": 100}, {"outdoor_c": 0, "supply_c": 80}]}
-    ]
-  }
-  `
-
-test "a forecast that's shorter than the pipe misses the evening's cooling" with scenarios {
-  expect_table(
-    swinging_json,
-    "--days 1 --seed 1 --forecast 0",
-    """
-      Substation  Delay (min)  Hours short  Degree-hours  By ceiling  By start  By forecast  Worst (°C)  Worst hour
-      Far                 120           10         32.77        0.00      0.00        32.77        5.18  day 1 22:00
-
-      Mean setting: 87.18 °C (best case 86.84 °C)
-
-      """,
-  )
-}
-
-test "a forecast as long as the pipe is enough for a quick plant" with scenarios {
-  expect_table(
-    swinging_json,
-    "--days 1 --seed 1 --forecast 2",
-    """
-      Substation  Delay (min)  Hours short  Degree-hours  By ceiling  By start  By forecast  Worst (°C)  Worst hour
-      Far                 120            0          0.00        0.00      0.00         0.00        0.00  -
-
-      Mean setting: 86.84 °C (best case 86.84 °C)
-
-      """,
-  )
-}
-
-// Real snaps, and a plant that moves one degree an hour.
-const slow_plant_json = `
-  {
-    "plant": {"x_m": 0, "y_m": 0, "floor_c": 70, "ceiling_c": 105, "ramp_c_per_hour": 1},
-    "substations": [
-      {"name": "School", "x_m": 900, "y_m": 700, "pipe_m": 1500, "flow_m_per_s": 1.4,
-       "needs": [{"outdoor_c": -35, "supply_c": 108}, {"outdoor_c": 5, "supply_c": 68}]},
-      {"name": "Harbor", "x_m": 1800, "y_m": -1900, "pipe_m": 3400, "flow_m_per_s": 0.9,
-       "needs": [{"outdoor_c": -35, "supply_c": 124}, {"outdoor_c": 5, "supply_c": 70}]},
-      {"name": "Heights", "x_m": -4700, "y_m": 2900, "pipe_m": 7200, "flow_m_per_s": 0.6,
-       "needs": [{"outdoor_c": -35, "supply_c": 115}, {"outdoor_c": 5, "supply_c": 66}]}
-    ]
-  }
-  `
-
-test "a shortfall can have all three causes" with scenarios {
-  set_time_limit(120s)
-  expect_table(
-    slow_plant_json,
-    "--days 3 --seed 7 --forecast 2 --start 78.5",
-    """
-      Substation  Delay (min)  Hours short  Degree-hours  By ceiling  By start  By forecast  Worst (°C)  Worst hour
-      School               18            1          0.47        0.00      0.47         0.00        0.47  day 1 00:00
-      Harbor               63           39         88.02       11.97     70.13         5.92        6.76  day 1 01:00
-      Heights             200            5          1.48        0.00      0.28         1.20        0.51  day 1 20:00
-
-      Mean setting: 97.61 °C (best case 98.84 °C)
-
-      """,
-  )
-}
-
-test "without a start, nothing is put down to one" with scenarios {
-  set_time_limit(120s)
-  expect_table(
-    slow_plant_json,
-    "--days 3 --seed 7 --forecast 1",
-    """
-      Substation  Delay (min)  Hours short  Degree-hours  By ceiling  By start  By forecast  Worst (°C)  Worst hour
-      School               18            0          0.00        0.00      0.00         0.00        0.00  -
-      Harbor               63           46         77.97       11.97      0.00        66.00        4.46  day 1 19:00
-      Heights             200            8          7.58        0.00      0.00         7.58        1.51  day 1 20:00
-
-      Mean setting: 97.60 °C (best case 98.84 °C)
-
-      """,
-  )
-}
-
-test "with neither option, there are no causes and no means" with scenarios {
-  set_time_limit(120s)
-  expect_table(
-    slow_plant_json,
-    "--days 3 --seed 7",
-    """
-      Substation  Delay (min)  Hours short  Degree-hours  Worst (°C)  Worst hour
-      School               18            0          0.00        0.00  -
-      Harbor               63           16         11.97        1.52  day 2 05:00
-      Heights             200            0          0.00        0.00  -
-
-      """,
-  )
-}
-
-// The only need is below the floor.
-const resting_json = `
-  {
-    "plant": {"x_m": 0, "y_m": 0, "floor_c": 70, "ceiling_c": 110, "ramp_c_per_hour": 5},
-    "climate": {"mean_c": -10, "daily_swing_c": 0, "snap_depth_c": 0, "local_spread_c": 0},
-    "substations": [
-      {"name": "Near", "x_m": 0, "y_m": 0, "pipe_m": 0, "flow_m_per_s": 1,
-       "needs": [{"outdoor_c": -40, "supply_c": 65}]}
-    ]
-  }
-  `
-
-test "a plant that would rest at its floor runs hotter by the margin" with scenarios {
-  expect_table(
-    resting_json,
-    "--days 1 --seed 1 --margin 2.5",
-    """
-      Substation  Delay (min)  Hours short  Degree-hours  By ceiling  By start  By forecast  Worst (°C)  Worst hour
-      Near                  0            0          0.00        0.00      0.00         0.00        0.00  -
-
-      Mean setting: 72.50 °C (without the margin 70.00 °C, best case 70.00 °C)
-
-      """,
-  )
-}
-
-test "a margin above 20 or below 0 is bad input" with scenarios {
-  value = each("20.01", "-1")
-  with_tool(() => {
-    write_file("net.json", resting_json)
-    outcome = run_command("net.json --days 1 --seed 1 --out maps --margin {value}")
-    expect outcome.exit_code == 2 and outcome.stdout == "" and outcome.stderr.contains("--margin")
-  })
-}
-
-// One need that never changes, an hour and a half away.
-const level_need_json = `
-  {
-    "plant": {"x_m": 0, "y_m": 0, "floor_c": 60, "ceiling_c": 120, "ramp_c_per_hour": 5},
-    "climate": {"mean_c": -10, "daily_swing_c": 0, "snap_depth_c": 0, "local_spread_c": 0},
-    "substations": [
-      {"name": "Far", "x_m": 5000, "y_m": 0, "pipe_m": 5400, "flow_m_per_s": 1,
-       "needs": [{"outdoor_c": -40, "supply_c": 90}]}
-    ]
-  }
-  `
-
-test "a margin of 0 still adds the causes and the means" with scenarios {
-  expect_table(
-    level_need_json,
-    "--days 1 --seed 1 --margin 0",
-    """
-      Substation  Delay (min)  Hours short  Degree-hours  By ceiling  By start  By forecast  Worst (°C)  Worst hour
-      Far                  90            0          0.00        0.00      0.00         0.00        0.00  -
-
-      Mean setting: 89.79 °C (without the margin 89.79 °C, best case 89.79 °C)
-
-      """,
-  )
-}
-
-// Two substations have the same daily needs, and one is two hours away.
-const near_and_far_json = `
-  {
-    "plant": {"x_m": 0, "y_m": 0, "floor_c": 60, "ceiling_c": 120, "ramp_c_per_hour": 3},
-    "climate": {"mean_c": -10, "daily_swing_c": 5, "snap_depth_c": 0, "local_spread_c": 0},
-    "substations": [
-      {"name": "Near", "x_m": 0, "y_m": 0, "pipe_m": 0, "flow_m_per_s": 1,
-       "needs": [{"outdoor_c": -30, "supply_c": 110}, {"outdoor_c": 10, "supply_c": 70}]},
-      {"name": "Far", "x_m": 5000, "y_m": 0, "pipe_m": 7200, "flow_m_per_s": 1,
-       "needs": [{"outdoor_c": -30, "supply_c": 110}, {"outdoor_c": 10, "supply_c": 70}]}
-    ]
-  }
-  `
-
-test "a small margin wins back some of what a short forecast costs" with scenarios {
-  expect_table(
-    near_and_far_json,
-    "--days 2 --seed 1 --forecast 0 --margin 1",
-    """
-      Substation  Delay (min)  Hours short  Degree-hours  By ceiling  By start  By forecast  Worst (°C)  Worst hour
-      Near                  0            0          0.00        0.00      0.00         0.00        0.00  -
-      Far                 120           16         16.56        0.00      0.00        16.56        1.58  day 1 22:00
-
-      Mean setting: 91.00 °C (without the margin 90.00 °C, best case 90.73 °C)
-
-      """,
-  )
-}
-
-test "a larger margin wins back all of it" with scenarios {
-  expect_table(
-    near_and_far_json,
-    "--days 2 --seed 1 --forecast 0 --margin 3",
-    """
-      Substation  Delay (min)  Hours short  Degree-hours  By ceiling  By start  By forecast  Worst (°C)  Worst hour
-      Near                  0            0          0.00        0.00      0.00         0.00        0.00  -
-      Far                 120            0          0.00        0.00      0.00         0.00        0.00  -
-
-      Mean setting: 93.00 °C (without the margin 90.00 °C, best case 90.73 °C)
-
-      """,
-  )
-}
-
-test "a margin works with both a forecast and a start" with scenarios {
-  expect_table(
-    near_and_far_json,
-    "--days 1 --seed 1 --forecast 1 --start 93 --margin 0.5",
-    """
-      Substation  Delay (min)  Hours short  Degree-hours  By ceiling  By start  By forecast  Worst (°C)  Worst hour
-      Near                  0            0          0.00        0.00      0.00         0.00        0.00  -
-      Far                 120            8          5.70        0.00      1.87         3.83        1.33  day 1 01:00
-
-      Mean setting: 90.82 °C (without the margin 90.32 °C, best case 90.65 °C)
-
-      """,
-  )
-}
-
-// Both needs are level, and a little above a start of 80.
-const level_pair_json = `
-  {
-    "plant": {"x_m": 0, "y_m": 0, "floor_c": 70, "ceiling_c": 110, "ramp_c_per_hour": 5},
-    "climate": {"mean_c": -10, "daily_swing_c": 0, "snap_depth_c": 0, "local_spread_c": 0},
-    "substations": [
-      {"name": "Near", "x_m": 0, "y_m": 0, "pipe_m": 0, "flow_m_per_s": 1,
-       "needs": [{"outdoor_c": -40, "supply_c": 81}]},
-      {"name": "Far", "x_m": 5000, "y_m": 0, "pipe_m": 7200, "flow_m_per_s": 1,
-       "needs": [{"outdoor_c": -40, "supply_c": 82}]}
-    ]
-  }
-  `
-
-test "a margin doesn't heat the water that a start left in the pipes" with scenarios {
-  expect_table(
-    level_pair_json,
-    "--days 1 --seed 1 --start 80 --margin 2",
-    """
-      Substation  Delay (min)  Hours short  Degree-hours  By ceiling  By start  By forecast  Worst (°C)  Worst hour
-      Near                  0            0          0.00        0.00      0.00         0.00        0.00  -
-      Far                 120            2          4.00        0.00      4.00         0.00        2.00  day 1 00:00
-
-      Mean setting: 83.92 °C (without the margin 81.92 °C, best case 81.92 °C)
-
-      """,
-  )
-}
-
-// Only the last hour, at 95 in both schedules, has room for any of the margin.
-test "a margin can't win back what the ceiling or a cold start costs" with scenarios {
-  expect_table(
-    steady_json,
-    "--days 1 --seed 1 --start 70 --margin 3",
-    """
-      Substation  Delay (min)  Hours short  Degree-hours  By ceiling  By start  By forecast  Worst (°C)  Worst hour
-      Near                  0            3         30.00        0.00     30.00         0.00       15.00  day 1 00:00
-      Far                  90           24        207.00       72.00    135.00         0.00       33.00  day 1 00:00
-
-      Mean setting: 96.79 °C (without the margin 96.67 °C, best case 99.79 °C)
-
-      """,
-  )
 }
 
 // One need that's always above the ceiling.

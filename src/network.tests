@@ -121,3 +121,9 @@ test "a climate is read, and what it leaves out has the default that README.md g
   expect parse(file_with(mill)).climate == defaults
   expect parse(source).climate == Climate { ..defaults, mean_c: -7 }
 }
+
+test "each field of a climate is read by the name that README.md gives" {
+  climate = `{"mean_c":1,"daily_swing_c":2,"snap_depth_c":3,"local_spread_c":5,"patch_m":6}`
+  expect parse(file_with(mill).replace(`"plant"`, "\"climate\":{climate},\"plant\"")).climate
+    == Climate { mean_c: 1, daily_swing_c: 2, snap_depth_c: 3, local_spread_c: 5, patch_m: 6 }
+}

@@ -21,8 +21,8 @@ pub const village_json = `
 
 pub fn village() -> Network { network.parse(village_json) }
 
-pub fn plant_with(ramp: Difference) -> Plant {
-  Plant { x_m: 0, y_m: 0, floor_c: 70, ceiling_c: 100, ramp_c_per_hour: ramp }
+pub fn plant_with(ramp: Difference, floor_c: Celsius = 70, ceiling_c: Celsius = 100) -> Plant {
+  Plant { x_m: 0, y_m: 0, floor_c, ceiling_c, ramp_c_per_hour: ramp }
 }
 
 // It has no snaps and no patches, so only the time of day can change the weather.
@@ -30,14 +30,14 @@ pub fn still_climate(mean_c: Degrees, daily_swing_c: Degrees = 0) -> Climate {
   Climate { mean_c, daily_swing_c, snap_depth_c: 0, local_spread_c: 0 }
 }
 
-// For a test to generate. A need can be on either side of `plant_with`'s floor and ceiling.
+// For a test to generate. A need can be on either side of the floor of 70 and the ceiling of 100.
 pub type Need = Int where 60 <= it <= 110
 pub type ShortDelay = Int where 0 <= it <= 600
 
 type Start = Degrees where 70 <= it <= 100
 type ShortForecast = Int where 0 <= it <= 20
 
-// A forecast and a start that suit any of the plants here, for a test to generate.
+// A forecast and a start that suit that floor and ceiling, for a test to generate.
 pub data HandicapSketch { forecast: ShortForecast?, start: Start? }
 
 pub fn HandicapSketch.handicap(self) -> Handicap {
