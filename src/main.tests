@@ -17,6 +17,10 @@ pub fn first_day_maps(folder: Str) -> List<Text> {
   List.filled_by(24, hour => read_file(map_path(folder, hour)) else panic("each hour has a map"))
 }
 
+pub fn has_no_first_day_map(folder: Str) -> Bool {
+  every hour in 0..24 { read_file(map_path(folder, hour)) is none }
+}
+
 pub fn expect_table(network_json: Str, options: Str, stdout: Str) {
   with_tool(() => {
     write_file("net.json", network_json)

@@ -1,6 +1,6 @@
 // Command lines and network files that are refused.
-import server/scenarios { CommandResult, read_file, run_command, write_file }
-import /src/main { map_path, one_day, with_tool }
+import server/scenarios { CommandResult, run_command, write_file }
+import /src/main { has_no_first_day_map, one_day, with_tool }
 import /src/samples { village_json }
 
 test "days and a seed are required, and have to be in range" with scenarios {
@@ -39,7 +39,7 @@ test "a bad forecast, start or margin is refused by name, and no map is written"
   with_tool(() => {
     outcome = run_command("village.json {one_day} {option} {value}".trim())
     expect outcome.exit_code == 2 and outcome.stdout == "" and outcome.stderr.contains(option)
-    expect read_file(map_path("maps", 0)) is none
+    expect has_no_first_day_map("maps")
   })
 }
 
@@ -64,5 +64,14 @@ test "a network that's missing or wrong is refused" with scenarios {
       exit_code: 2,
       stderr: "coldsnap: twins.json: two substations are named Mill\n",
     }
+  })
+}
+
+test "names that differ only in their spaces are refused, and no map is written" with scenarios {
+  with_tool(() => {
+    write_file("net.json", village_json.replace("Mill", "Mill Lane").replace("Farm", "Mill  Lane "))
+    outcome = run_command("net.json {one_day}")
+    expect outcome.exit_code == 2 and outcome.stdout == ""
+    expect outcome.stderr.contains("two substations are named") and has_no_first_day_map("maps")
   })
 }

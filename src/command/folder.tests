@@ -1,6 +1,6 @@
 // What a run does to the folder of maps. test/paths.py tries links and spellings on a real disk.
 import server/scenarios { CommandResult, check_concurrent, read_file, run_command, write_file }
-import /src/main { first_day_maps, map_path, one_day, with_tool }
+import /src/main { first_day_maps, has_no_first_day_map, map_path, one_day, with_tool }
 import /src/map/page
 import /src/samples { plant_with, village, village_json }
 import /src/trial { Trial }
@@ -30,6 +30,17 @@ test "a longer trial's maps aren't mixed with a shorter one's" with scenarios {
     }
 
     expect first_day_maps("maps") == before
+  })
+}
+
+test "one leftover map is enough to refuse a run, which then saves none" with scenarios {
+  with_tool(() => {
+    write_file("net.json", over_ceiling())
+    write_file("maps/day-002-hour-00.svg", "<svg/>")
+    outcome = run_command("net.json --days 1 --seed 1 --out maps")
+    expect outcome.exit_code == 3 and outcome.stdout == ""
+    expect outcome.stderr.contains("day-002-hour-00.svg")
+    expect read_file("maps/day-002-hour-00.svg") == "<svg/>" and has_no_first_day_map("maps")
   })
 }
 
@@ -65,6 +76,16 @@ test "a run that would replace its network file is bad input" with scenarios {
     expect read_file("maps/{name}") == over_ceiling() and read_file(map_path("maps", 1)) is none
     expect run_command("maps/{name} --days 1 --seed 1 --out other")
       == CommandResult { stdout: over_ceiling_table }
+  })
+}
+
+test "a network file can be named like a map of a trial of another length" with scenarios {
+  with_tool(() => {
+    write_file("maps/day-002-hour-00.svg", over_ceiling())
+    expect run_command("maps/day-002-hour-00.svg --days 1 --seed 1 --out maps")
+      == CommandResult { stdout: over_ceiling_table }
+    expect read_file("maps/day-002-hour-00.svg") == over_ceiling()
+    expect first_day_maps("maps").size == 24
   })
 }
 

@@ -1,6 +1,6 @@
 // The exact tables of small networks, with no option and then with each.
-import server/scenarios
-import /src/main { expect_table }
+import server/scenarios { CommandResult, run_command, write_file }
+import /src/main { expect_table, with_tool }
 import /src/samples { plant_with }
 import ./networks { level, sloped, still_network, substation }
 
@@ -57,6 +57,49 @@ test "with no option, there are no causes and no means" with scenarios {
   )
 }
 
+test "a delay is only rounded up past a whole minute, and a hundredth of a degree is a shortfall"
+    with scenarios {
+  substations = [
+    substation("Exact", 126, level(90), flow: 0.7),
+    substation("Whole", 900, level(80), flow: 1.5),
+    substation("Over", 900.001, level(90.01), flow: 1.5),
+  ]
+  expect_table(
+    still_network(plant_with(5, floor_c: 60, ceiling_c: 90), substations),
+    "--days 1 --seed 1",
+    """
+      Substation  Delay (min)  Hours short  Degree-hours  Worst (°C)  Worst hour
+      Exact                 3            0          0.00        0.00  -
+      Whole                10            0          0.00        0.00  -
+      Over                 11           24          0.24        0.01  day 1 00:00
+
+      """,
+  )
+}
+
+test "a need is level past either end of its curve, and only the cold end brings a warning"
+    with scenarios {
+  network = still_network(plant_with(5, floor_c: 60, ceiling_c: 90), [
+    substation("Between", 0, sloped((-30, 100), (0, 90))),
+    substation("Cold end", 0, sloped((-5, 95), (10, 70))),
+    substation("Warm end", 0, sloped((-30, 120), (-20, 92))),
+  ])
+  with_tool(() => {
+    write_file("net.json", network)
+    expect run_command("net.json --days 1 --seed 1 --out maps") == CommandResult {
+      stdout: """
+        Substation  Delay (min)  Hours short  Degree-hours  Worst (°C)  Worst hour
+        Between               0           24         80.16        3.34  day 1 00:00
+        Cold end              0           24        120.00        5.00  day 1 00:00
+        Warm end              0           24         48.00        2.00  day 1 00:00
+
+        """,
+      stderr: "coldsnap: warning: Cold end fell to -10.00 °C, "
+        + "but its needs are only given down to -5.00 °C\n",
+    }
+  })
+}
+
 // With a start
 
 test "a cold start leaves substations short until the ramp catches up" with scenarios {
@@ -69,6 +112,34 @@ test "a cold start leaves substations short until the ramp catches up" with scen
       Far                  90           24        207.00       72.00    135.00         0.00       33.00  day 1 00:00
 
       Mean setting: 96.67 °C (best case 99.79 °C)
+
+      """,
+  )
+}
+
+test "a start can be below zero, where a mean's half still goes to the warmer" with scenarios {
+  expect_table(
+    still_network(plant_with(0.12, floor_c: -10, ceiling_c: 0), [substation("Near", 0, level(-5))]),
+    "--days 1 --seed 1 --start=-5.24",
+    """
+      Substation  Delay (min)  Hours short  Degree-hours  By ceiling  By start  By forecast  Worst (°C)  Worst hour
+      Near                  0            1          0.12        0.00      0.12         0.00        0.12  day 1 00:00
+
+      Mean setting: -5.00 °C (best case -5.00 °C)
+
+      """,
+  )
+}
+
+test "a pipe that takes longer than the trial only ever delivers the start" with scenarios {
+  expect_table(
+    still_network(plant_with(5, floor_c: 60), [substation("Remote", 90_000, level(95))]),
+    "--days 1 --seed 1 --forecast 0 --start 78.500",
+    """
+      Substation  Delay (min)  Hours short  Degree-hours  By ceiling  By start  By forecast  Worst (°C)  Worst hour
+      Remote             1500           24        396.00        0.00    396.00         0.00       16.50  day 1 00:00
+
+      Mean setting: 61.06 °C (best case 63.13 °C)
 
       """,
   )
@@ -240,6 +311,20 @@ test "a margin can't win back what the ceiling or a cold start costs" with scena
       Far                  90           24        207.00       72.00    135.00         0.00       33.00  day 1 00:00
 
       Mean setting: 96.79 °C (without the margin 96.67 °C, best case 99.79 °C)
+
+      """,
+  )
+}
+
+test "a plant that can't ramp from its start gains no margin" with scenarios {
+  expect_table(
+    still_network(plant_with(0, floor_c: 60), [substation("Near", 600, level(82))]),
+    "--days 1 --seed 1 --start 80 --margin 5",
+    """
+      Substation  Delay (min)  Hours short  Degree-hours  By ceiling  By start  By forecast  Worst (°C)  Worst hour
+      Near                 10           24         48.00        0.00     48.00         0.00        2.00  day 1 00:00
+
+      Mean setting: 80.00 °C (without the margin 80.00 °C, best case 82.00 °C)
 
       """,
   )
