@@ -1,5 +1,6 @@
-// A plant that chooses its setting afresh each hour, from what it knows by then.
-part proofs/control
+// A plant that chooses its setting afresh each hour, from what it knows by then. The terms in
+// its claims are defined in specs/control.stet.
+part specs/control, proofs/control
 
 import ./network { Plant }
 import ./schedule { Load, Schedule, lead_hours_for, obeys_ramp, stays_in_range }
@@ -17,232 +18,6 @@ pub fn Handicap.is_empty(self) -> Bool { @forecast is none and @start is none }
 pub fn Handicap.suits(self, plant: Plant) -> Bool {
   start = @start else return true
   plant.floor_c <= start <= plant.ceiling_c
-}
-
-// The last of the trial's hours that the plant knows as it chooses for `hour`.
-pub spec fn last_known(forecast: Forecast?, hour: Int, hours: Int) -> Int {
-  ahead = forecast else return hours - 1
-  if hour + ahead < 0 { 0 } else { min(hour + ahead, hours - 1) }
-}
-
-// The place in the schedule of the water that arrives in this minute of the trial.
-pub spec fn sent_at(lead_hours: Int, load: Load, minute: Int) -> Int {
-  (lead_hours * 60 + minute - load.delay) / 60
-}
-
-// In hundredths of a degree, a need as the plant counts it.
-pub spec fn wanted(plant: Plant, load: Load, hour: Int) -> Int {
-  if 0 <= hour < load.needs.size { min(load.needs[hour].units, plant.ceiling_c.units) } else { 0 }
-}
-
-// In hundredths of a degree, where the plant gets to by ramping up for so many hours.
-pub spec fn ramped(plant: Plant, setting: Int, hours: Int) -> Int {
-  setting + hours * plant.ramp_c_per_hour.units
-}
-
-// From this setting, the plant could ramp to every known or expected need whose water leaves `now`
-// or later.
-pub spec fn could_meet(
-  plant: Plant,
-  loads: [Load],
-  lead_hours: Int,
-  last: Int,
-  now: Int,
-  setting: Int,
-) -> Bool {
-  every load in loads {
-    every minute in 0..load.needs.size * 60 {
-      if sent_at(lead_hours, load, minute) >= now {
-        ramped(plant, setting, sent_at(lead_hours, load, minute) - now)
-          >= wanted(plant, load, min(minute / 60, last))
-      }
-    }
-  }
-}
-
-// The setting that a choice has to stay within the ramp limit of, if there is one.
-pub spec fn held_before(settings: [Celsius], at: Int, start: Celsius?) -> Celsius? {
-  if 0 < at <= settings.size { settings[at - 1] } else { start }
-}
-
-// The setting is the coolest that could meet the needs, or as near to it as the ramp limit allows.
-pub spec fn is_chosen(
-  plant: Plant,
-  loads: [Load],
-  lead_hours: Int,
-  last: Int,
-  now: Int,
-  previous: Celsius?,
-  setting: Int,
-) -> Bool {
-  ramp = plant.ramp_c_per_hour.units
-  is_enough = could_meet(plant, loads, lead_hours, last, now, setting)
-  is_needed = setting == plant.floor_c.units
-    or not could_meet(plant, loads, lead_hours, last, now, setting - 1)
-  match previous {
-    none => is_enough and is_needed
-    some(from) => from.units - ramp <= setting <= from.units + ramp
-      and (is_enough or setting == from.units + ramp)
-      and (is_needed or setting == from.units - ramp)
-  }
-}
-
-// The plant holds its start until the trial begins, and every other setting is chosen in its hour.
-pub spec fn is_steered(
-  schedule: Schedule,
-  plant: Plant,
-  loads: [Load],
-  hours: Int,
-  handicap: Handicap,
-) -> Bool {
-  Schedule { lead_hours, settings } = schedule
-  hours > 0
-    and settings.size == lead_hours + hours
-    and stays_in_range(settings, plant)
-    and (every load in loads { load.needs.size == hours and load.delay <= lead_hours * 60 })
-    and every at in 0..settings.size {
-      if at < lead_hours and handicap.start is some(start) {
-        settings[at] == start
-      } else {
-        is_chosen(
-          plant,
-          loads,
-          lead_hours,
-          last_known(handicap.forecast, at - lead_hours, hours),
-          at,
-          held_before(settings, at, handicap.start),
-          settings[at].units,
-        )
-      }
-    }
-}
-
-// Each choice could meet the needs, or else is as far up as the ramp limit allows. Unlike
-// `is_steered`, this lets the plant be hotter than it has to be.
-pub spec fn heats_in_time(
-  schedule: Schedule,
-  plant: Plant,
-  loads: [Load],
-  hours: Int,
-  handicap: Handicap,
-) -> Bool {
-  Schedule { lead_hours, settings } = schedule
-  hours > 0
-    and settings.size == lead_hours + hours
-    and (every load in loads { load.needs.size == hours and load.delay <= lead_hours * 60 })
-    and every at in 0..settings.size {
-      last = last_known(handicap.forecast, at - lead_hours, hours)
-      if at < lead_hours and handicap.start is some(start) {
-        settings[at] == start
-      } else {
-        could_meet(plant, loads, lead_hours, last, at, settings[at].units)
-          or held_before(settings, at, handicap.start) is some(from)
-            and settings[at] == from + plant.ramp_c_per_hour
-      }
-    }
-}
-
-// Every pipe is full of the start, and the first choice is within the ramp limit of it.
-pub spec fn starts_from(schedule: Schedule, plant: Plant, start: Celsius) -> Bool {
-  Schedule { lead_hours, settings } = schedule
-  lead_hours < settings.size
-    and -plant.ramp_c_per_hour <= settings[lead_hours] - start <= plant.ramp_c_per_hour
-    and every at in 0..lead_hours { settings[at] == start }
-}
-
-pub spec fn keeps_limits(schedule: Schedule, plant: Plant, start: Celsius?) -> Bool {
-  stays_in_range(schedule.settings, plant)
-    and obeys_ramp(schedule.settings, plant.ramp_c_per_hour)
-    and if start is some(held) { starts_from(schedule, plant, held) }
-}
-
-// If two trials have the same needs as far as the plant knows them `now`, then whatever comes
-// later, it has made the same choices up to and including this one.
-pub proof fn unknown_weather_is_ignored(
-  one: Schedule,
-  other: Schedule,
-  plant: Plant,
-  loads: [Load],
-  other_loads: [Load],
-  hours: Size,
-  handicap: Handicap,
-  now: Size,
-) {
-  require is_steered(one, plant, loads, hours, handicap) and one.starts_just_in_time(loads)
-  require is_steered(other, plant, other_loads, hours, handicap)
-    and other.starts_just_in_time(other_loads)
-  require now < one.settings.size
-  require are_alike_until(
-    loads,
-    other_loads,
-    last_known(handicap.forecast, now - one.lead_hours, hours),
-  )
-  claim one.lead_hours == other.lead_hours
-  claim every at in 0..=now { one.settings[at] == other.settings[at] }
-
-  last = last_known(handicap.forecast, now - one.lead_hours, hours)
-  if now > 0 {
-    unknown_weather_is_ignored(one, other, plant, loads, other_loads, hours, handicap, now - 1)
-  }
-
-  alike_needs_are_met_alike(
-    plant,
-    loads,
-    other_loads,
-    one.lead_hours,
-    last,
-    now,
-    one.settings[now].units,
-    other.settings[now].units - 1,
-  )
-  alike_needs_are_met_alike(
-    plant,
-    other_loads,
-    loads,
-    one.lead_hours,
-    last,
-    now,
-    other.settings[now].units,
-    one.settings[now].units - 1,
-  )
-}
-
-pub spec fn are_alike_until(loads: [Load], others: [Load], last: Int) -> Bool {
-  loads.size == others.size and every at in 0..loads.size {
-    loads[at].delay == others[at].delay
-      and loads[at].needs.size == others[at].needs.size
-      and every hour in 0..min(last + 1, loads[at].needs.size) {
-        loads[at].needs[hour] == others[at].needs[hour]
-      }
-  }
-}
-
-// Take any need that the plant knows `now`, and any rival that takes over then and keeps the same
-// limits. The plant meets that need, or sends water at least as hot as the rival's.
-pub proof fn known_need_is_not_missed(
-  schedule: Schedule,
-  rival: Schedule,
-  plant: Plant,
-  loads: [Load],
-  hours: Size,
-  handicap: Handicap,
-  now: Size,
-  substation: Size,
-  minute: Size,
-) {
-  require heats_in_time(schedule, plant, loads, hours, handicap)
-  require rival.lead_hours == schedule.lead_hours and rival.settings.size == schedule.settings.size
-  require keeps_limits(rival, plant, handicap.start) and now < rival.settings.size
-  require every at in 0..now { rival.settings[at] == schedule.settings[at] }
-  require substation < loads.size
-  require minute / 60 <= last_known(handicap.forecast, now - schedule.lead_hours, hours)
-  claim schedule.sent_for(loads[substation], minute)
-    >= min(loads[substation].needs[minute / 60], rival.sent_for(loads[substation], minute))
-
-  sent = sent_at(schedule.lead_hours, loads[substation], minute)
-  if sent >= now {
-    keeps_pace(schedule, rival, plant, loads, hours, handicap, now, substation, minute, sent)
-  }
 }
 
 // Returns the settings that the plant chooses, hour by hour.

@@ -1,5 +1,135 @@
-// Why the outlook that `aims_for` keeps gives the aim that the rule asks for.
+// What follows from the rules in specs/control.stet, and why `steer` keeps them.
 part of control
+
+// If two trials have the same needs as far as the plant knows them `now`, then whatever comes
+// later, it has made the same choices up to and including this one.
+pub proof fn unknown_weather_is_ignored(
+  one: Schedule,
+  other: Schedule,
+  plant: Plant,
+  loads: [Load],
+  other_loads: [Load],
+  hours: Size,
+  handicap: Handicap,
+  now: Size,
+) {
+  require is_steered(one, plant, loads, hours, handicap) and one.starts_just_in_time(loads)
+  require is_steered(other, plant, other_loads, hours, handicap)
+    and other.starts_just_in_time(other_loads)
+  require now < one.settings.size
+  require are_alike_until(
+    loads,
+    other_loads,
+    last_known(handicap.forecast, now - one.lead_hours, hours),
+  )
+  claim one.lead_hours == other.lead_hours
+  claim every at in 0..=now { one.settings[at] == other.settings[at] }
+
+  last = last_known(handicap.forecast, now - one.lead_hours, hours)
+  if now > 0 {
+    unknown_weather_is_ignored(one, other, plant, loads, other_loads, hours, handicap, now - 1)
+  }
+
+  alike_needs_are_met_alike(
+    plant,
+    loads,
+    other_loads,
+    one.lead_hours,
+    last,
+    now,
+    one.settings[now].units,
+    other.settings[now].units - 1,
+  )
+  alike_needs_are_met_alike(
+    plant,
+    other_loads,
+    loads,
+    one.lead_hours,
+    last,
+    now,
+    other.settings[now].units,
+    one.settings[now].units - 1,
+  )
+}
+
+proof fn alike_needs_are_met_alike(
+  plant: Plant,
+  loads: [Load],
+  others: [Load],
+  lead_hours: Int,
+  last: Int,
+  now: Int,
+  cooler: Int,
+  hotter: Int,
+) {
+  require are_alike_until(loads, others, last)
+  claim if cooler <= hotter and could_meet(plant, loads, lead_hours, last, now, cooler) {
+    could_meet(plant, others, lead_hours, last, now, hotter)
+  }
+}
+
+// Take any need that the plant knows `now`, and any rival that takes over then and keeps the same
+// limits. The plant meets that need, or sends water at least as hot as the rival's.
+pub proof fn known_need_is_not_missed(
+  schedule: Schedule,
+  rival: Schedule,
+  plant: Plant,
+  loads: [Load],
+  hours: Size,
+  handicap: Handicap,
+  now: Size,
+  substation: Size,
+  minute: Size,
+) {
+  require heats_in_time(schedule, plant, loads, hours, handicap)
+  require rival.lead_hours == schedule.lead_hours and rival.settings.size == schedule.settings.size
+  require keeps_limits(rival, plant, handicap.start) and now < rival.settings.size
+  require every at in 0..now { rival.settings[at] == schedule.settings[at] }
+  require substation < loads.size
+  require minute / 60 <= last_known(handicap.forecast, now - schedule.lead_hours, hours)
+  claim schedule.sent_for(loads[substation], minute)
+    >= min(loads[substation].needs[minute / 60], rival.sent_for(loads[substation], minute))
+
+  sent = sent_at(schedule.lead_hours, loads[substation], minute)
+  if sent >= now {
+    keeps_pace(schedule, rival, plant, loads, hours, handicap, now, substation, minute, sent)
+  }
+}
+
+// In each hour until a known need's water leaves, the plant can still reach that need, or it has
+// ramped up as fast as any rival.
+proof fn keeps_pace(
+  schedule: Schedule,
+  rival: Schedule,
+  plant: Plant,
+  loads: [Load],
+  hours: Size,
+  handicap: Handicap,
+  now: Size,
+  substation: Size,
+  minute: Size,
+  at: Int,
+) {
+  require heats_in_time(schedule, plant, loads, hours, handicap)
+  require rival.lead_hours == schedule.lead_hours and rival.settings.size == schedule.settings.size
+  require keeps_limits(rival, plant, handicap.start) and now < rival.settings.size
+  require every earlier in 0..now { rival.settings[earlier] == schedule.settings[earlier] }
+  require substation < loads.size
+  require minute / 60 <= last_known(handicap.forecast, now - schedule.lead_hours, hours)
+  require now <= at <= sent_at(schedule.lead_hours, loads[substation], minute)
+  claim schedule.settings[at] >= rival.settings[at]
+    or ramped(
+      plant,
+      schedule.settings[at].units,
+      sent_at(schedule.lead_hours, loads[substation], minute) - at,
+    ) >= wanted(plant, loads[substation], minute / 60)
+
+  if at > now {
+    keeps_pace(schedule, rival, plant, loads, hours, handicap, now, substation, minute, at - 1)
+  }
+}
+
+// The rest shows that the outlook that `aims_for` keeps gives the aim that the rule asks for.
 
 // The outlook is hot enough for this load in each of the trial's first `known` hours.
 spec fn covers(outlook: [Celsius], plant: Plant, load: Load, lead_hours: Int, known: Int) -> Bool {
@@ -198,53 +328,4 @@ proof fn nearest_is_chosen(
     previous,
     move_toward(aim, previous, plant.ramp_c_per_hour).units,
   )
-}
-
-proof fn alike_needs_are_met_alike(
-  plant: Plant,
-  loads: [Load],
-  others: [Load],
-  lead_hours: Int,
-  last: Int,
-  now: Int,
-  cooler: Int,
-  hotter: Int,
-) {
-  require are_alike_until(loads, others, last)
-  claim if cooler <= hotter and could_meet(plant, loads, lead_hours, last, now, cooler) {
-    could_meet(plant, others, lead_hours, last, now, hotter)
-  }
-}
-
-// In each hour until a known need's water leaves, the plant can still reach that need, or it has
-// ramped up as fast as any rival.
-proof fn keeps_pace(
-  schedule: Schedule,
-  rival: Schedule,
-  plant: Plant,
-  loads: [Load],
-  hours: Size,
-  handicap: Handicap,
-  now: Size,
-  substation: Size,
-  minute: Size,
-  at: Int,
-) {
-  require heats_in_time(schedule, plant, loads, hours, handicap)
-  require rival.lead_hours == schedule.lead_hours and rival.settings.size == schedule.settings.size
-  require keeps_limits(rival, plant, handicap.start) and now < rival.settings.size
-  require every earlier in 0..now { rival.settings[earlier] == schedule.settings[earlier] }
-  require substation < loads.size
-  require minute / 60 <= last_known(handicap.forecast, now - schedule.lead_hours, hours)
-  require now <= at <= sent_at(schedule.lead_hours, loads[substation], minute)
-  claim schedule.settings[at] >= rival.settings[at]
-    or ramped(
-      plant,
-      schedule.settings[at].units,
-      sent_at(schedule.lead_hours, loads[substation], minute) - at,
-    ) >= wanted(plant, loads[substation], minute / 60)
-
-  if at > now {
-    keeps_pace(schedule, rival, plant, loads, hours, handicap, now, substation, minute, at - 1)
-  }
 }
