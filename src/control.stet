@@ -3,7 +3,10 @@
 part specs/control, proofs/control
 
 import ./network { Plant }
-import ./schedule { Load, Schedule, lead_hours_for, obeys_ramp, stays_in_range }
+import ./schedule {
+  Load, Schedule, heat_early, is_raised_for_ramp, lead_hours_for, obeys_ramp, raise_for_needs,
+  sent_at, stays_in_range,
+}
 import ./units { Celsius, Difference }
 
 // How many hours ahead the plant knows its needs.
@@ -133,7 +136,7 @@ fn aims_for(
     if known_now > known {
       learn(edit outlook, plant, loads, lead_hours, known, known_now)
       spec learned = outlook
-      heat_early(edit outlook, plant, now, lead_hours + known_now)
+      heat_early(edit outlook, plant.ramp_c_per_hour, now, lead_hours + known_now)
       proof early_heat_is_called_for(learned, outlook, plant, loads, lead_hours, known_now, 0)
       known = known_now
     }
@@ -168,58 +171,7 @@ fn learn(
   claim is_all_called_for(outlook, plant, loads, lead_hours, known_now)
 
   for load in loads {
-    raise_for_hours(edit outlook, plant, load, lead_hours, known, known_now)
-  }
-}
-
-// Raises the one or two hours in which the water for each of these needs leaves the plant.
-fn raise_for_hours(
-  edit outlook: List<Celsius>,
-  plant: Plant,
-  load: Load,
-  lead_hours: Size,
-  from: Size,
-  end: Size,
-) {
-  proved require from <= end <= load.needs.size and load.delay <= lead_hours * 60
-  proved require lead_hours + end <= outlook.size and covers(outlook, plant, load, lead_hours, from)
-  claim outlook.size == (old outlook).size and covers(outlook, plant, load, lead_hours, end)
-  claim every at in 0..outlook.size {
-    outlook[at] == (old outlook)[at]
-      or (old outlook)[at] < outlook[at] <= plant.ceiling_c
-        and calls_for(plant, load, lead_hours, end, at, outlook[at].units)
-  }
-
-  for hour in from..end {
-    need = min(load.needs[hour], plant.ceiling_c)
-    first = lead_hours + hour - load.delay.ceil_div(60)
-    last = lead_hours + hour - load.delay / 60
-
-    // They're the settings that reach the substation in this hour's first and last minutes.
-    prove first == sent_at(lead_hours, load, hour * 60)
-    prove last == sent_at(lead_hours, load, hour * 60 + 59)
-
-    outlook[first] = max(outlook[first], need)
-    outlook[last] = max(outlook[last], need)
-  }
-}
-
-// Raises each hour from `now` up to `end`, so that the ramp can reach the next one from it.
-fn heat_early(edit outlook: List<Celsius>, plant: Plant, now: Size, end: Size) {
-  proved require end <= outlook.size and stays_in_range(outlook, plant)
-  proved require every at in end..outlook.size { outlook[at] == plant.floor_c }
-  claim outlook.size == (old outlook).size and stays_in_range(outlook, plant)
-  claim is_climbable(outlook, plant, now)
-  claim is_raised_for_ramp(old outlook, outlook, plant)
-
-  ramp = plant.ramp_c_per_hour
-  for at in reverse now + 1..end {
-    // No hour has been raised further than the ramp calls for.
-    invariant is_raised_for_ramp(old outlook, outlook, plant) and stays_in_range(outlook, plant)
-    invariant every left in 0..at - 1 { outlook[left] == (old outlook)[left] }
-    invariant every later in end..outlook.size { outlook[later] == plant.floor_c }
-
-    if outlook[at - 1] < outlook[at] - ramp { outlook[at - 1] = outlook[at] - ramp }
+    raise_for_needs(edit outlook, lead_hours, load, plant.ceiling_c, known, known_now)
   }
 }
 
@@ -232,9 +184,8 @@ fn expected_now(plant: Plant, loads: [Load], hour: Int, known: Size) -> Celsius 
 
   var highest = plant.floor_c
   for load in loads {
-    first_arrival = hour + load.delay / 60
-    last_arrival = hour + load.delay.ceil_div(60)
-    if known <= last_arrival and first_arrival < load.needs.size {
+    travel = load.travel()
+    if known <= hour + travel.most_hours and hour + travel.fewest_hours < load.needs.size {
       highest = max(highest, min(load.needs[known - 1], plant.ceiling_c))
     }
   }

@@ -5,12 +5,25 @@ import ./units { Celsius, Delay, Difference }
 // What one substation asks of the plant: a need for each hour of the trial, one delay away.
 pub data Load { delay: Delay, needs: List<Celsius> }
 
+// The water that's sent in one hour arrives during two, which are this many hours later. They're
+// the same hour if the delay is whole hours.
+pub data Travel { fewest_hours: Size, most_hours: Size }
+
+pub fn Load.travel(self) -> Travel {
+  Travel { fewest_hours: @delay / 60, most_hours: @delay.ceil_div(60) }
+}
+
 // The settings begin `lead_hours` before the trial, when its first water leaves the plant.
 pub data Schedule { lead_hours: Size, settings: List<Celsius> }
 
 // Minute 0 is the start of the trial, so the lead has negative minutes.
 pub fn Schedule.setting_at(self, minute: Int) -> Celsius {
   @settings[@lead_hours + minute.floor_div(60)]
+}
+
+// The place in the schedule of the water that arrives in this minute of the trial.
+pub spec fn sent_at(lead_hours: Int, load: Load, minute: Int) -> Int {
+  (lead_hours * 60 + minute - load.delay) / 60
 }
 
 // The plant's setting one delay before this minute.
@@ -40,6 +53,14 @@ pub spec fn is_nowhere_hotter(settings: [Celsius], other: [Celsius]) -> Bool {
   settings.size == other.size and every at in 0..settings.size { settings[at] <= other[at] }
 }
 
+// Each hour is as it was, or was raised to one ramp below the next.
+pub spec fn is_raised_for_ramp(before: [Celsius], after: [Celsius], ramp: Difference) -> Bool {
+  before.size == after.size and every at in 0..after.size {
+    after[at] == before[at]
+      or after[at] > before[at] and at + 1 < after.size and after[at] == after[at + 1] - ramp
+  }
+}
+
 // No schedule for the same hours that keeps the plant's limits and serves every load is cooler in
 // any hour.
 pub spec fn Schedule.is_coolest(self, plant: Plant, loads: [Load]) -> Bool {
@@ -64,7 +85,7 @@ pub fn lead_hours_for(loads: [Load]) -> Size {
   claim result == 0 or any load in loads { load.delay > (result - 1) * 60 }
 
   var lead_hours: Size = 0
-  for load in loads { lead_hours = max(lead_hours, load.delay.ceil_div(60)) }
+  for load in loads { lead_hours = max(lead_hours, load.travel().most_hours) }
   lead_hours
 }
 
@@ -85,7 +106,7 @@ pub fn plan(plant: Plant, loads: [Load], hours: Size) -> Schedule {
   lead_hours = lead_hours_for(loads)
   var settings = List<Celsius>.filled(lead_hours + hours, plant.floor_c)
   for load in loads {
-    raise_for_load(edit settings, lead_hours, load, plant.ceiling_c)
+    raise_for_needs(edit settings, lead_hours, load, plant.ceiling_c, 0, hours)
   }
 
   raise_for_ramp(edit settings, plant.ramp_c_per_hour)
@@ -93,30 +114,43 @@ pub fn plan(plant: Plant, loads: [Load], hours: Size) -> Schedule {
   Schedule { lead_hours, settings }
 }
 
-// The water that arrives during one hour left the plant during two, unless the delay is whole
-// hours. Both have to be hot enough.
-fn raise_for_load(edit settings: List<Celsius>, lead_hours: Size, load: Load, ceiling: Celsius) {
-  proved require load.delay <= lead_hours * 60 and settings.size == lead_hours + load.needs.size
+// Raises the settings whose water reaches this load in the trial's hours from `from` up to `end`,
+// to the need that it meets there, or to the ceiling.
+pub fn raise_for_needs(
+  edit settings: List<Celsius>,
+  lead_hours: Size,
+  load: Load,
+  ceiling: Celsius,
+  from: Size,
+  end: Size,
+) {
+  proved require from <= end <= load.needs.size and load.delay <= lead_hours * 60
+  proved require lead_hours + end <= settings.size
   claim is_nowhere_hotter(old settings, settings)
-  claim every at in 0..settings.size { settings[at] <= max((old settings)[at], ceiling) }
-  claim serves(settings, lead_hours, load, ceiling)
-  claim every rival: List<Celsius> {
-    if is_nowhere_hotter(old settings, rival) and serves(rival, lead_hours, load, ceiling) {
-      is_nowhere_hotter(settings, rival)
+  claim every minute in from * 60..end * 60 {
+    settings[sent_at(lead_hours, load, minute)] >= min(load.needs[minute / 60], ceiling)
+  }
+
+  // No setting is raised any further than that.
+  claim every at in 0..settings.size {
+    settings[at] == (old settings)[at] or any minute in from * 60..end * 60 {
+      sent_at(lead_hours, load, minute) == at
+        and settings[at] == min(load.needs[minute / 60], ceiling)
     }
   }
 
-  for hour, need in load.needs {
-    wanted = min(need, ceiling)
-    first = lead_hours + hour - load.delay.ceil_div(60)
-    last = lead_hours + hour - load.delay / 60
+  travel = load.travel()
+  for hour in from..end {
+    need = min(load.needs[hour], ceiling)
+    first = lead_hours + hour - travel.most_hours
+    last = lead_hours + hour - travel.fewest_hours
 
     // They're the settings that reach the substation in this hour's first and last minutes.
-    prove first == (lead_hours * 60 + hour * 60 - load.delay) / 60
-    prove last == (lead_hours * 60 + (hour * 60 + 59) - load.delay) / 60
+    prove first == sent_at(lead_hours, load, hour * 60)
+    prove last == sent_at(lead_hours, load, hour * 60 + 59)
 
-    settings[first] = max(settings[first], wanted)
-    settings[last] = max(settings[last], wanted)
+    settings[first] = max(settings[first], need)
+    settings[last] = max(settings[last], need)
   }
 }
 
@@ -138,7 +172,22 @@ fn raise_for_ramp(edit settings: List<Celsius>, ramp: Difference) {
     if settings[at] < settings[at - 1] - ramp { settings[at] = settings[at - 1] - ramp }
   }
 
-  for at in reverse 1..settings.size {
+  heat_early(edit settings, ramp, 0, settings.size)
+}
+
+// Raises each setting from `from` up to `end`, so that the ramp can reach the next one from it.
+pub fn heat_early(edit settings: List<Celsius>, ramp: Difference, from: Size, end: Size) {
+  proved require end <= settings.size
+  claim is_raised_for_ramp(old settings, settings, ramp)
+  claim every at in from + 1..end { settings[at] - settings[at - 1] <= ramp }
+  claim every at in end..settings.size { settings[at] == (old settings)[at] }
+
+  for at in reverse from + 1..end {
+    // No hour has been raised further than the ramp calls for.
+    invariant is_raised_for_ramp(old settings, settings, ramp)
+    invariant every left in 0..at - 1 { settings[left] == (old settings)[left] }
+    invariant every later in end..settings.size { settings[later] == (old settings)[later] }
+
     if settings[at - 1] < settings[at] - ramp { settings[at - 1] = settings[at] - ramp }
   }
 }

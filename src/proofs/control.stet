@@ -183,16 +183,6 @@ spec fn is_climbable(outlook: [Celsius], plant: Plant, now: Size) -> Bool {
   every at in now + 1..outlook.size { outlook[at] - outlook[at - 1] <= plant.ramp_c_per_hour }
 }
 
-// Each hour is as it was, or was raised to one ramp below the next.
-spec fn is_raised_for_ramp(before: [Celsius], after: [Celsius], plant: Plant) -> Bool {
-  before.size == after.size and every at in 0..after.size {
-    after[at] == before[at]
-      or after[at] > before[at]
-        and at + 1 < after.size
-        and after[at] == after[at + 1] - plant.ramp_c_per_hour
-  }
-}
-
 spec fn arrives_past_forecast(load: Load, hour: Int, known: Int) -> Bool {
   known <= hour + load.delay.ceil_div(60) and hour + load.delay / 60 < load.needs.size
 }
@@ -221,7 +211,7 @@ proof fn early_heat_is_called_for(
   known: Int,
   from: Size,
 ) {
-  require is_raised_for_ramp(before, after, plant) and stays_in_range(before, plant)
+  require is_raised_for_ramp(before, after, plant.ramp_c_per_hour) and stays_in_range(before, plant)
   require is_all_called_for(before, plant, loads, lead_hours, known)
   claim every at in from..after.size {
     is_called_for(plant, loads, lead_hours, known, at, after[at].units)

@@ -7,11 +7,6 @@ pub spec fn last_known(forecast: Forecast?, hour: Int, hours: Int) -> Int {
   if hour + ahead < 0 { 0 } else { min(hour + ahead, hours - 1) }
 }
 
-// The place in the schedule of the water that arrives in this minute of the trial.
-pub spec fn sent_at(lead_hours: Int, load: Load, minute: Int) -> Int {
-  (lead_hours * 60 + minute - load.delay) / 60
-}
-
 // In hundredths of a degree, a need as the plant counts it.
 pub spec fn wanted(plant: Plant, load: Load, hour: Int) -> Int {
   if 0 <= hour < load.needs.size { min(load.needs[hour].units, plant.ceiling_c.units) } else { 0 }
