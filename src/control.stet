@@ -12,53 +12,54 @@ import ./units { Celsius, Difference }
 // How many hours ahead the plant knows its needs.
 pub type Forecast = Int where 0 <= it <= 240
 
-// What holds a real control room back. With no forecast it knows every hour, and with no start it
-// begins early, at whatever setting suits it.
-pub data Handicap { forecast: Forecast? = none, start: Celsius? = none }
-
-pub fn Handicap.is_empty(self) -> Bool { @forecast is none and @start is none }
-
-pub fn Handicap.suits(self, plant: Plant) -> Bool {
-  start = @start else return true
-  plant.floor_c <= start <= plant.ceiling_c
+pub fn can_start_from(plant: Plant, start: Celsius?) -> Bool {
+  held = start else return true
+  plant.floor_c <= held <= plant.ceiling_c
 }
 
-// Returns the settings that the plant chooses, hour by hour.
-pub fn steer(plant: Plant, loads: [Load], hours: Size, handicap: Handicap) -> Schedule {
-  require hours > 0 and handicap.suits(plant)
+// Returns the settings that the plant chooses, hour by hour. With no forecast it knows every hour,
+// and with no start it begins early, at whatever setting suits it.
+pub fn steer(
+  plant: Plant,
+  loads: [Load],
+  hours: Size,
+  forecast: Forecast?,
+  start: Celsius?,
+) -> Schedule {
+  require hours > 0 and can_start_from(plant, start)
   require every load in loads { load.needs.size == hours }
-  claim is_steered(result, plant, loads, hours, handicap)
-  claim heats_in_time(result, plant, loads, hours, handicap)
-  claim keeps_limits(result, plant, handicap.start)
+  claim is_steered(result, plant, loads, hours, forecast, start)
+  claim heats_in_time(result, plant, loads, hours, forecast, start)
+  claim keeps_limits(result, plant, start)
   claim result.starts_just_in_time(loads)
 
   lead_hours = lead_hours_for(loads)
-  aims = aims_for(plant, loads, lead_hours, hours, handicap.forecast)
+  aims = aims_for(plant, loads, lead_hours, hours, forecast)
 
-  var settings = match handicap.start {
-    some(start) => List<Celsius>.filled(lead_hours, start)
+  var settings = match start {
+    some(held) => List<Celsius>.filled(lead_hours, held)
     none => List<Celsius>()
   }
 
-  var previous = handicap.start
+  var previous = start
   for at in settings.size..aims.size {
-    invariant settings.size == at and previous == held_before(settings, at, handicap.start)
+    invariant settings.size == at and previous == held_before(settings, at, start)
 
     // The settings so far are in range,
     invariant stays_in_range(settings, plant)
 
     // and each is the start, or was chosen by the rule.
     invariant every done in 0..at {
-      if done < lead_hours and handicap.start is some(start) {
-        settings[done] == start
+      if done < lead_hours and start is some(held) {
+        settings[done] == held
       } else {
         is_chosen(
           plant,
           loads,
           lead_hours,
-          last_known(handicap.forecast, done - lead_hours, hours),
+          last_known(forecast, done - lead_hours, hours),
           done,
-          held_before(settings, done, handicap.start),
+          held_before(settings, done, start),
           settings[done].units,
         )
       }
@@ -69,7 +70,7 @@ pub fn steer(plant: Plant, loads: [Load], hours: Size, handicap: Handicap) -> Sc
       plant,
       loads,
       lead_hours,
-      last_known(handicap.forecast, at - lead_hours, hours),
+      last_known(forecast, at - lead_hours, hours),
       at,
       aims[at],
       previous,

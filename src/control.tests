@@ -1,36 +1,41 @@
-import ./samples { HandicapSketch, Need, ShortDelay, plant_with }
+import ./samples { OptionsSketch, Need, ShortDelay, plant_with }
 import ./schedule { plan }
 import ./units { Degrees, Delay }
 
-fn steer_one(ramp: Difference, delay: Delay, needs: List<Celsius>, handicap: Handicap) -> Schedule {
-  steer(plant_with(ramp), [Load { delay, needs }], needs.size, handicap)
+fn steer_one(
+  ramp: Difference,
+  delay: Delay,
+  needs: List<Celsius>,
+  forecast: Forecast? = none,
+  start: Celsius? = none,
+) -> Schedule {
+  steer(plant_with(ramp), [Load { delay, needs }], needs.size, forecast, start)
 }
 
 test "every pipe is full of the start, and the first choice is within the ramp of it" {
-  expect steer_one(5, 90, [90, 90, 90, 90], Handicap { start: 72 })
+  expect steer_one(5, 90, [90, 90, 90, 90], start: 72)
     == Schedule { lead_hours: 2, settings: [72, 72, 77, 82, 87, 82] }
-  expect steer_one(5, 0, [70, 70, 70], Handicap { start: 100 }).settings == [95, 90, 85]
+  expect steer_one(5, 0, [70, 70, 70], start: 100).settings == [95, 90, 85]
 }
 
 test "the plant only starts to ramp once a peak is in its forecast" {
   needs: List<Celsius> = [70, 70, 70, 90, 70]
-  expect steer_one(5, 0, needs, Handicap { forecast: 0 }).settings == [70, 70, 70, 75, 70]
-  expect steer_one(5, 0, needs, Handicap { forecast: 1 }).settings == [70, 70, 75, 80, 75]
-  expect steer_one(5, 0, needs, Handicap { forecast: 3 }).settings == [75, 80, 85, 90, 85]
+  expect steer_one(5, 0, needs, forecast: 0).settings == [70, 70, 70, 75, 70]
+  expect steer_one(5, 0, needs, forecast: 1).settings == [70, 70, 75, 80, 75]
+  expect steer_one(5, 0, needs, forecast: 3).settings == [75, 80, 85, 90, 85]
 }
 
 test "the last known need is expected to hold, but not past the trial's end" {
-  expect steer_one(50, 120, [80, 90, 75, 95], Handicap { forecast: 0 }).settings
-    == [80, 80, 80, 90, 70, 70]
+  expect steer_one(50, 120, [80, 90, 75, 95], forecast: 0).settings == [80, 80, 80, 90, 70, 70]
 }
 
 test "a need whose water has partly left still counts" {
-  expect steer_one(50, 30, [70, 90, 70], Handicap { forecast: 0 }).settings == [70, 70, 90, 70]
+  expect steer_one(50, 30, [70, 90, 70], forecast: 0).settings == [70, 70, 90, 70]
 }
 
 test "a plant that can't ramp keeps its first setting" {
-  expect steer_one(0, 0, [75, 95, 80], Handicap { forecast: 0 }).settings == [75, 75, 75]
-  expect steer_one(0, 0, [75, 95, 80], Handicap { start: 71 }).settings == [71, 71, 71]
+  expect steer_one(0, 0, [75, 95, 80], forecast: 0).settings == [75, 75, 75]
+  expect steer_one(0, 0, [75, 95, 80], start: 71).settings == [71, 71, 71]
 }
 
 const trial_hours = 8
@@ -39,7 +44,7 @@ const trial_hours = 8
 data Drawn {
   ramp_tenths: u8,
   loads: [(ShortDelay, Bool, [Need; trial_hours]); 3],
-  asked: HandicapSketch,
+  asked: OptionsSketch,
 }
 
 fn Drawn.plant(self) -> Plant { plant_with(Degrees.units(Int(@ramp_tenths) * 10)) }
@@ -49,6 +54,11 @@ fn Drawn.all_loads(self) -> List<Load> {
     delay: if is_whole_hours { minutes / 60 * 60 } else { minutes },
     needs: needs.map(need => Celsius(need)),
   })
+}
+
+fn Drawn.steer_for(self, loads: [Load]) -> Schedule {
+  options = @asked.options()
+  steer(@plant(), loads, trial_hours, options.forecast, options.start)
 }
 
 fn Drawn.last_known(self, hour: Int) -> Int {
@@ -72,7 +82,7 @@ fn Drawn.model_aim(self, hour: Int) -> Int {
 }
 
 test "the choices match a minute-by-minute model" (drawn: Drawn) {
-  schedule = steer(drawn.plant(), drawn.all_loads(), trial_hours, drawn.asked.handicap())
+  schedule = drawn.steer_for(drawn.all_loads())
   ramp = drawn.plant().ramp_c_per_hour.units
   var setting = drawn.asked.start.map(start => start.units)
   for hour in -schedule.lead_hours..trial_hours {
@@ -85,15 +95,15 @@ test "the choices match a minute-by-minute model" (drawn: Drawn) {
   }
 }
 
-test "with no handicap, choosing each hour gives the best case" (drawn: Drawn) {
+test "with no start and every hour known, choosing each hour gives the best case" (drawn: Drawn) {
   (plant, loads) = (drawn.plant(), drawn.all_loads())
   best_case = plan(plant, loads, trial_hours)
-  expect steer(plant, loads, trial_hours, Handicap {}) == best_case
-  expect steer(plant, loads, trial_hours, Handicap { forecast: 240 }) == best_case
+  expect steer(plant, loads, trial_hours, none, none) == best_case
+  expect steer(plant, loads, trial_hours, 240, none) == best_case
 }
 
 test "other weather past the forecast changes no setting so far" (drawn: Drawn, other: Need) {
-  schedule = steer(drawn.plant(), drawn.all_loads(), trial_hours, drawn.asked.handicap())
+  schedule = drawn.steer_for(drawn.all_loads())
   for now in 0..schedule.settings.size {
     var loads = drawn.all_loads()
     for edit load in loads {
@@ -102,7 +112,6 @@ test "other weather past the forecast changes no setting so far" (drawn: Drawn, 
       }
     }
 
-    expect steer(drawn.plant(), loads, trial_hours, drawn.asked.handicap()).settings[..now + 1]
-      == schedule.settings[..now + 1]
+    expect drawn.steer_for(loads).settings[..now + 1] == schedule.settings[..now + 1]
   }
 }

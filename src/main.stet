@@ -3,16 +3,16 @@
 import cli
 import io
 import system
-import ./control { Forecast, Handicap }
+import ./control { Forecast }
 import ./map/folder
 import ./margin { Margin }
 import ./network
 import ./report
-import ./trial { Days, Trial }
+import ./trial { Days, Options, Trial }
 import ./units { Degrees }
 
 // Tries a heating network's supply schedule against invented cold snaps.
-data Options {
+data Arguments {
   network: cli.File,    // the JSON file that describes the network
   days: Days,           // how many days the trial lasts
   seed: u64,            // chooses the weather
@@ -22,7 +22,7 @@ data Options {
   margin: Margin?,      // how much hotter the plant runs, within its limits, in °C
 }
 
-Options is cli.Cli {
+Arguments is cli.Cli {
   network as "NETWORK",
   out as "--out FOLDER",
   forecast as "--forecast HOURS",
@@ -38,18 +38,19 @@ fn read_network(file: Path, as_typed: Str) -> network.Network {
   network.parse(source) catch e { fail Failure.bad_input("{as_typed}: {e}") }
 }
 
-fn handicap_for(options: Options, plant: network.Plant) -> Handicap {
-  start = options.start else return Handicap { forecast: options.forecast }
+fn options_for(arguments: Arguments, plant: network.Plant) -> Options {
+  Arguments { forecast, margin, .. } = arguments
+  start = arguments.start else return Options { forecast, margin }
   if start < plant.floor_c or start > plant.ceiling_c {
     fail Failure.bad_input(
       "--start must be from the plant's floor to its ceiling, {plant.floor_c} to {plant.ceiling_c}"
     )
   }
 
-  Handicap { forecast: options.forecast, start }
+  Options { forecast, start, margin }
 }
 
-fn run(options: Options) {
+fn run(arguments: Arguments) {
   // A table is only printed once every map is saved, and it's of the same trial as they are.
   claim before io.write_stdout(_) { folder.save_maps returned _ }
   claim before report.shortfall_table(tallied) {
@@ -59,11 +60,11 @@ fn run(options: Options) {
   // The file that the maps keep clear of is the one that was read.
   claim before folder.save_maps(_, _, kept) { read_network(file: kept) returned _ }
 
-  network_file = options.network.path()
-  described = read_network(network_file, options.network.text())
-  handicap = handicap_for(options, described.plant)
-  trial = Trial(described, options.days, options.seed, handicap, options.margin)
-  folder.save_maps(trial, options.out.path(), network_file) catch e {
+  network_file = arguments.network.path()
+  described = read_network(network_file, arguments.network.text())
+  options = options_for(arguments, described.plant)
+  trial = Trial(described, arguments.days, arguments.seed, options)
+  folder.save_maps(trial, arguments.out.path(), network_file) catch e {
     if e is folder.NetworkInTheWay(_) { fail Failure.bad_input("{e}") }
     fail Failure.write_failed("{e}")
   }
@@ -82,8 +83,8 @@ fn report_error(exit_code: u8, message: Str) -> u8 {
 }
 
 fn main() -> u8 {
-  options = cli.read<Options>("coldsnap") catch e { return cli.report(e) }
-  run(options) catch failure {
+  arguments = cli.read<Arguments>("coldsnap") catch e { return cli.report(e) }
+  run(arguments) catch failure {
     return match failure {
       :bad_input(message) => report_error(2, message)
       :write_failed(message) => report_error(3, message)

@@ -54,14 +54,14 @@ test "the same seed gives the same maps, and another seed replaces them" with sc
 }
 
 test "a forecast and a start reach the trial, up to the ends of their ranges" with scenarios {
-  (options, handicap) = each(
-    ("--forecast 0", Handicap { forecast: 0 }),
-    ("--start 70", Handicap { start: 70 }),
-    ("--forecast 240 --start 100.00", Handicap { forecast: 240, start: 100 }),
+  (typed, options) = each(
+    ("--forecast 0", Options { forecast: 0 }),
+    ("--start 70", Options { start: 70 }),
+    ("--forecast 240 --start 100.00", Options { forecast: 240, start: 100 }),
   )
-  trial = Trial(village(), 1, 7, handicap)
+  trial = Trial(village(), 1, 7, options)
   with_tool(() => {
-    expect run_command("village.json {one_day} {options}")
+    expect run_command("village.json {one_day} {typed}")
       == CommandResult { stdout: report.shortfall_table(trial) }
     expect read_file(map_path("maps", 0)) == page.draw(trial, page.Layout.of(trial), 0)
   })
@@ -69,7 +69,7 @@ test "a forecast and a start reach the trial, up to the ends of their ranges" wi
 
 test "a margin reaches the trial by its value, up to the ends of its range" with scenarios {
   (value, margin) = each<(Str, Margin)>(("0", 0), ("2.500", 2.5), ("20", 20))
-  trial = Trial(village(), 1, 7, margin: margin)
+  trial = Trial(village(), 1, 7, Options { margin })
   with_tool(() => {
     expect run_command("village.json {one_day} --margin {value}")
       == CommandResult { stdout: report.shortfall_table(trial) }

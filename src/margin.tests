@@ -5,9 +5,14 @@ fn hotter(
   ramp: Difference,
   start: Celsius?,
   margin: Margin,
-  plain: List<Celsius>,
+  without: List<Celsius>,
 ) -> List<Celsius> {
-  add_margin(Schedule { lead_hours: 2, settings: plain }, plant_with(ramp), start, margin).settings
+  add_margin(
+    Schedule { lead_hours: 2, settings: without },
+    plant_with(ramp),
+    start,
+    margin,
+  ).settings
 }
 
 test "every choice is hotter, also before the trial and at the floor" {
@@ -35,6 +40,6 @@ test "a plant that can't ramp only has a margin if it chose its first setting" {
 
 test "the widest limits leave room for the margin's arithmetic" {
   plant = Plant { x_m: 0, y_m: 0, floor_c: -1000, ceiling_c: 1000, ramp_c_per_hour: 2000 }
-  plain = Schedule { lead_hours: 0, settings: [1000, -1000, 1000] }
-  expect add_margin(plain, plant, 1000, 20).settings == [1000, -980, 1000]
+  without = Schedule { lead_hours: 0, settings: [1000, -1000, 1000] }
+  expect add_margin(without, plant, 1000, 20).settings == [1000, -980, 1000]
 }

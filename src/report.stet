@@ -82,7 +82,7 @@ fn causes_of(trial: Trial, substation: Size) -> Causes {
 
 // With any option, it has a column for each cause, and the mean settings below it.
 pub fn shortfall_table(trial: Trial) -> Text {
-  has_causes = trial.has_options()
+  has_causes = not trial.options.is_empty()
   var headings: List<Text> = ["Substation", "Delay (min)", "Hours short", "Degree-hours"]
   if has_causes { headings.extend(["By ceiling", "By start", "By forecast"]) }
   headings.extend(["Worst (°C)", "Worst hour"])
@@ -112,8 +112,8 @@ pub fn shortfall_table(trial: Trial) -> Text {
   if not has_causes { return text }
 
   var compared = "best case {mean_setting(trial.best_case)} °C"
-  if trial.margin is not none {
-    compared = "without the margin {mean_setting(trial.plain)} °C, {compared}"
+  if trial.options.margin is not none {
+    compared = "without the margin {mean_setting(trial.without_margin)} °C, {compared}"
   }
 
   "{text}\nMean setting: {mean_setting(trial.schedule)} °C ({compared})\n"

@@ -1,28 +1,28 @@
-import ./control { Handicap }
 import ./margin { Margin }
 import ./network { Network }
-import ./samples { HandicapSketch, Sketch, network_of, still_climate, village }
+import ./samples { OptionsSketch, Sketch, network_of, still_climate, village }
+import ./trial { Options }
 import ./weather { Climate, Place, Weather }
 
 // The same weather everywhere and every day: 2 degrees below the mean at 03:00, and 2 above it at
 // 15:00.
-fn plain_trial(mean_c: i8, handicap: Handicap = Handicap {}) -> Trial {
+fn still_trial(mean_c: i8, options: Options = Options {}) -> Trial {
   climate = still_climate(Degrees(mean_c), daily_swing_c: 2)
-  Trial(Network { ..village(), climate }, 2, 1, handicap)
+  Trial(Network { ..village(), climate }, 2, 1, options)
 }
 
 // Farm is short at 01:00 and 05:00 by 0.32, at 02:00 and 04:00 by 0.64, and at 03:00 by 0.75.
 test "the table adds up each substation's shortfalls" {
-  expect shortfall_table(plain_trial(-10)).lines() == [
+  expect shortfall_table(still_trial(-10)).lines() == [
     "Substation  Delay (min)  Hours short  Degree-hours  Worst (°C)  Worst hour",
     "Mill                 10            0          0.00        0.00  -",
     "Farm                150           10          5.34        0.75  day 1 03:00",
   ]
 }
 
-test "either option adds the causes and the means, even if it changes nothing" {
-  handicap = each(Handicap { forecast: 240 }, Handicap { start: 100 })
-  expect shortfall_table(plain_trial(-10, handicap)).lines() == [
+test "a forecast or a start adds the causes and the means, even if it changes nothing" {
+  options = each(Options { forecast: 240 }, Options { start: 100 })
+  expect shortfall_table(still_trial(-10, options)).lines() == [
     "Substation  Delay (min)  Hours short  Degree-hours  By ceiling  By start  By forecast  Worst (°C)  Worst hour",
     "Mill                 10            0          0.00        0.00      0.00         0.00        0.00  -",
     "Farm                150           10          5.34        5.34      0.00         0.00        0.75  day 1 03:00",
@@ -47,15 +47,14 @@ fn printed_means(trial: Trial) -> List<F64> {
 test "the first two means differ by what the margin adds, whatever the other options" (
   sketches: [Sketch; 3],
   seed: u64,
-  asked: HandicapSketch,
+  asked: OptionsSketch,
   margin: Margin,
 ) {
-  handicap = asked.handicap()
-  hedged = Trial(network_of(sketches), 1, seed, handicap, margin)
-  plain = Trial(network_of(sketches), 1, seed, handicap)
-  neither = Trial(network_of(sketches), 1, seed)
+  hedged = Trial(network_of(sketches), 1, seed, asked.options(margin))
+  unhedged = Trial(network_of(sketches), 1, seed, asked.options())
+  best = Trial(network_of(sketches), 1, seed)
   means = printed_means(hedged)
-  expect means == [hedged, plain, neither].map(run => F64(mean_setting(run.schedule)))
+  expect means == [hedged, unhedged, best].map(run => F64(mean_setting(run.schedule)))
 
   // A margin never seems to save heat.
   expect means[0] >= means[1]
@@ -110,8 +109,8 @@ test "a warning gives the coldest weather at its own substation" (
 }
 
 test "there's a warning only if the weather went past a curve's cold end" {
-  expect curve_warnings(plain_trial(-28)).is_empty()
-  expect curve_warnings(plain_trial(-29)) == [
+  expect curve_warnings(still_trial(-28)).is_empty()
+  expect curve_warnings(still_trial(-29)) == [
     "Mill fell to -31.00 °C, but its needs are only given down to -30.00 °C",
     "Farm fell to -31.00 °C, but its needs are only given down to -30.00 °C",
   ]

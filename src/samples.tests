@@ -1,7 +1,9 @@
 // Networks, plants, climates and options for the other tests to share.
-import ./control { Forecast, Handicap }
+import ./control { Forecast }
 import ./curve { Point }
+import ./margin { Margin }
 import ./network { Network, Plant, Substation }
+import ./trial { Options }
 import ./units { Celsius, Degrees, Difference, Meters }
 import ./weather { Climate }
 
@@ -38,12 +40,13 @@ type Start = Degrees where 70 <= it <= 100
 type ShortForecast = Int where 0 <= it <= 20
 
 // A forecast and a start that suit that floor and ceiling, for a test to generate.
-pub data HandicapSketch { forecast: ShortForecast?, start: Start? }
+pub data OptionsSketch { forecast: ShortForecast?, start: Start? }
 
-pub fn HandicapSketch.handicap(self) -> Handicap {
-  Handicap {
+pub fn OptionsSketch.options(self, margin: Margin? = none) -> Options {
+  Options {
     forecast: @forecast.map(ahead => Forecast(ahead)),
     start: @start.map(held => Celsius(held)),
+    margin,
   }
 }
 

@@ -1,6 +1,7 @@
 // One trial: a network, its invented weather, the plant's schedule, and what each substation gets.
 import ./control {
-  Handicap, heats_in_time, is_steered, keeps_limits, known_need_is_not_missed, steer,
+  Forecast, can_start_from, heats_in_time, is_steered, keeps_limits, known_need_is_not_missed,
+  steer,
 }
 import ./curve
 import ./margin { Margin, add_margin, has_margin, margin_heats_in_time }
@@ -13,17 +14,23 @@ pub const most_days = 100_000
 
 pub type Days = Int where 1 <= it <= most_days
 
+// How the plant is run. With none of these, a trial shows the best case.
+pub data Options { forecast: Forecast? = none, start: Celsius? = none, margin: Margin? = none }
+
+pub fn Options.is_empty(self) -> Bool { @forecast is none and @start is none and @margin is none }
+
 pub type Trial {
   pub readonly network: Network,
   pub readonly weather: Weather,
   pub readonly hours: Size,
   pub readonly loads: List<Load>,  // one for each substation, in the network's order
-  pub readonly handicap: Handicap,
-  pub readonly margin: Margin?,
-  pub readonly schedule: Schedule,   // what the plant does
-  pub readonly best_case: Schedule,  // what it would do with no handicap and no margin
-  pub readonly plain: Schedule,      // what it would do with no margin
-  start_alone: Schedule,             // what it would do from the same start, with no other option
+  pub readonly options: Options,
+
+  // Each schedule adds one option to the one before it, and is the same if that wasn't given.
+  pub readonly best_case: Schedule,       // no option
+  start_alone: Schedule,                  // the start
+  pub readonly without_margin: Schedule,  // the start and the forecast
+  pub readonly schedule: Schedule,        // all three, which is what the plant does
 }
   claim @loads.size == @network.substations.size
   claim every at in 0..@loads.size {
@@ -38,30 +45,32 @@ pub type Trial {
     }
   }
 
-  claim keeps_limits(@schedule, @network.plant, @handicap.start)
+  claim keeps_limits(@schedule, @network.plant, @options.start)
   claim @schedule.lead_hours == @best_case.lead_hours
   claim @schedule.settings.size == @schedule.lead_hours + @hours
-  claim if @margin is some(margin) {
-    has_margin(@schedule, @plain, @network.plant, @handicap.start, margin)
+  claim if @options.margin is some(margin) {
+    has_margin(@schedule, @without_margin, @network.plant, @options.start, margin)
   } else {
-    @schedule == @plain
+    @schedule == @without_margin
   }
 
-  claim is_nowhere_hotter(@plain.settings, @schedule.settings)
-  claim if @handicap.is_empty() {
-    @plain == @best_case
+  claim is_nowhere_hotter(@without_margin.settings, @schedule.settings)
+  claim if @options.forecast is none and @options.start is none {
+    @without_margin == @best_case
   } else {
-    is_steered(@plain, @network.plant, @loads, @hours, @handicap)
-      and heats_in_time(@schedule, @network.plant, @loads, @hours, @handicap)
+    is_steered(@without_margin, @network.plant, @loads, @hours, @options.forecast, @options.start)
+      and heats_in_time(
+        @schedule, @network.plant, @loads, @hours, @options.forecast, @options.start,
+      )
   }
 
-  claim if @handicap.start is none {
+  claim if @options.start is none {
     @start_alone == @best_case
   } else {
-    is_steered(@start_alone, @network.plant, @loads, @hours, Handicap { start: @handicap.start })
+    is_steered(@start_alone, @network.plant, @loads, @hours, none, @options.start)
   }
   claim @start_alone.lead_hours == @best_case.lead_hours
-  claim if @handicap.forecast is none { @plain == @start_alone }
+  claim if @options.forecast is none { @without_margin == @start_alone }
 
   claim stays_in_range(@best_case.settings, @network.plant)
   claim obeys_ramp(@best_case.settings, @network.plant.ramp_c_per_hour)
@@ -89,14 +98,12 @@ pub fn Trial.new(
   take network: Network,
   days: Days,
   seed: u64,
-  handicap: Handicap = Handicap {},
-  margin: Margin? = none,
+  options: Options = Options {},
 ) -> Trial uses nothing {
-  require handicap.suits(network.plant)
+  require can_start_from(network.plant, options.start)
 
   // It's the trial that was asked for, and only the climate and the seed choose its weather.
-  claim result.network == old network and result.hours == days * 24 and result.handicap == handicap
-  claim result.margin == margin
+  claim result.network == old network and result.hours == days * 24 and result.options == options
   claim identical(result.weather, Weather(result.network.climate, seed))
 
   weather = Weather(network.climate, seed)
@@ -105,26 +112,25 @@ pub fn Trial.new(
     load_of(substation, network.place_of(substation), weather, hours)
   })
 
-  best_case = plan(network.plant, loads, hours)
-  start_alone = if handicap.start is none {
-    best_case
-  } else {
-    steer(network.plant, loads, hours, Handicap { start: handicap.start })
-  }
-
-  plain = if handicap.forecast is none {
+  Options { forecast, start, margin } = options
+  plant = network.plant
+  best_case = plan(plant, loads, hours)
+  start_alone = if start is none { best_case } else { steer(plant, loads, hours, none, start) }
+  without_margin = if forecast is none {
     start_alone
   } else {
-    steer(network.plant, loads, hours, handicap)
+    steer(plant, loads, hours, forecast, start)
   }
 
   schedule = match margin {
-    some(degrees) => add_margin(plain, network.plant, handicap.start, degrees)
-    none => plain
+    some(degrees) => add_margin(without_margin, plant, start, degrees)
+    none => without_margin
   }
 
-  if not handicap.is_empty() and margin is some(degrees) {
-    proof margin_heats_in_time(schedule, plain, network.plant, loads, hours, handicap, degrees)
+  if (forecast is not none or start is not none) and margin is some(degrees) {
+    proof margin_heats_in_time(
+      schedule, without_margin, plant, loads, hours, forecast, start, degrees,
+    )
   }
 
   Trial {
@@ -132,17 +138,13 @@ pub fn Trial.new(
     weather,
     hours,
     loads,
-    handicap,
-    margin,
-    schedule,
+    options,
     best_case,
-    plain,
     start_alone,
+    without_margin,
+    schedule,
   }
 }
-
-// With any option, the table and maps compare the schedule with the best case.
-pub fn Trial.has_options(self) -> Bool { not @handicap.is_empty() or @margin is not none }
 
 fn load_of(substation: Substation, place: Place, weather: Weather, hours: Size) -> Load {
   needs =
@@ -181,8 +183,8 @@ pub fn Trial.reading(self, substation: Size, hour: Size) -> Reading {
     @gap_at(substation, minute) == result.need.units - result.received.units
   }
 
-  // With no handicap, nobody goes without heat that the plant could have sent.
-  claim if @handicap.is_empty() {
+  // With no forecast and no start, nobody goes without heat that the plant could have sent.
+  claim if @options.forecast is none and @options.start is none {
     result.received >= min(result.need, @network.plant.ceiling_c)
   }
 
@@ -198,12 +200,12 @@ pub fn Trial.causes(self, substation: Size, hour: Size) -> Causes {
   claim result.ceiling == max(@loads[substation].needs[hour] - @network.plant.ceiling_c, 0)
   claim result.ceiling + result.start
     == read_hour(@start_alone, @loads[substation], hour).shortfall()
-  claim if @handicap.start is none { result.start == 0 }
-  claim if @handicap.forecast is none { result.forecast == 0 }
+  claim if @options.start is none { result.start == 0 }
+  claim if @options.forecast is none { result.forecast == 0 }
 
   // Knowing every hour, the plant does as well as any other schedule from the same start.
   prove every minute in hour * 60..hour * 60 + 60 {
-    if @handicap.start is not none {
+    if @options.start is not none {
       @start_alone.sent_for(@loads[substation], minute)
         >= min(@loads[substation].needs[hour], @schedule.sent_for(@loads[substation], minute))
     }
@@ -214,7 +216,8 @@ pub fn Trial.causes(self, substation: Size, hour: Size) -> Causes {
       @network.plant,
       @loads,
       @hours,
-      Handicap { start: @handicap.start },
+      none,
+      @options.start,
       0,
       substation,
       minute,
@@ -233,25 +236,25 @@ pub proof fn margin_does_no_harm(
   network: Network,
   days: Days,
   seed: u64,
-  handicap: Handicap,
-  margin: Margin,
+  options: Options,
   substation: Size,
   hour: Size,
 ) {
-  require handicap.suits(network.plant)
+  require can_start_from(network.plant, options.start)
     and substation < network.substations.size
     and hour < days * 24
 
-  claim if Trial.new(network, days, seed, handicap, margin) returns hedged {
-    if Trial.new(network, days, seed, handicap) returns plain {
-      has_margin(hedged.schedule, plain.schedule, network.plant, handicap.start, margin)
-        and hedged.plain == plain.schedule
-        and hedged.loads == plain.loads
-        and hedged.best_case == plain.best_case
+  claim if options.margin is some(margin)
+      and Trial.new(network, days, seed, options) returns hedged {
+    if Trial.new(network, days, seed, Options { ..options, margin: none }) returns unhedged {
+      has_margin(hedged.schedule, unhedged.schedule, network.plant, options.start, margin)
+        and hedged.without_margin == unhedged.schedule
+        and hedged.loads == unhedged.loads
+        and hedged.best_case == unhedged.best_case
         and hedged.reading(substation, hour).shortfall()
-          <= plain.reading(substation, hour).shortfall()
-        and hedged.causes(substation, hour).ceiling == plain.causes(substation, hour).ceiling
-        and hedged.causes(substation, hour).start == plain.causes(substation, hour).start
+          <= unhedged.reading(substation, hour).shortfall()
+        and hedged.causes(substation, hour).ceiling == unhedged.causes(substation, hour).ceiling
+        and hedged.causes(substation, hour).start == unhedged.causes(substation, hour).start
     }
   }
 }

@@ -1,5 +1,4 @@
-import ./control { Forecast }
-import ./samples { HandicapSketch, Sketch, network_of, village }
+import ./samples { OptionsSketch, Sketch, network_of, village }
 import ./units { Celsius }
 
 test "water that's too cool for a single minute of the hour is a shortfall" {
@@ -42,9 +41,9 @@ test "only a need above the ceiling goes unmet" (seed: u64) {
   }
 }
 
-test "a handicap changes the schedule, but not the needs or the best case" (seed: u64) {
+test "a forecast and a start change the schedule, but not the needs or the best case" (seed: u64) {
   best = Trial(village(), 2, seed)
-  trial = Trial(village(), 2, seed, Handicap { forecast: 1, start: 70 })
+  trial = Trial(village(), 2, seed, Options { forecast: 1, start: 70 })
   expect trial.loads == best.loads and trial.best_case == best.schedule
   expect trial.reading(1, 0).received == 70 and best.reading(1, 0).received > 70
 }
@@ -68,13 +67,12 @@ test "hours are labeled from day 1" {
 
 test "each cause is the difference between two whole trials" (seed: u64) {
   (forecast, start) = (each<Forecast?>(none, 0, 2), each<Celsius?>(none, 70, 100))
-  trial = Trial(village(), 1, seed, Handicap { forecast, start })
-  (neither, start_alone) =
-    (Trial(village(), 1, seed), Trial(village(), 1, seed, Handicap { start }))
+  trial = Trial(village(), 1, seed, Options { forecast, start })
+  (best, start_alone) = (Trial(village(), 1, seed), Trial(village(), 1, seed, Options { start }))
   for substation in 0..2 {
     for hour in 0..24 {
       Causes { ceiling, start: by_start, forecast: by_forecast } = trial.causes(substation, hour)
-      expect ceiling == neither.reading(substation, hour).shortfall()
+      expect ceiling == best.reading(substation, hour).shortfall()
       expect ceiling + by_start == start_alone.reading(substation, hour).shortfall()
       expect ceiling + by_start + by_forecast == trial.reading(substation, hour).shortfall()
       expect by_start >= 0 and by_forecast >= 0
@@ -85,15 +83,14 @@ test "each cause is the difference between two whole trials" (seed: u64) {
 test "a margin keeps the plant's limits, leaves nobody shorter, and only changes By forecast" (
   sketches: [Sketch; 3],
   seed: u64,
-  asked: HandicapSketch,
+  asked: OptionsSketch,
   margin: Margin,
 ) {
-  handicap = asked.handicap()
-  plain = Trial(network_of(sketches), 1, seed, handicap)
-  trial = Trial(network_of(sketches), 1, seed, handicap, margin)
-  expect trial.loads == plain.loads and trial.best_case == plain.best_case
+  unhedged = Trial(network_of(sketches), 1, seed, asked.options())
+  trial = Trial(network_of(sketches), 1, seed, asked.options(margin))
+  expect trial.loads == unhedged.loads and trial.best_case == unhedged.best_case
 
-  var previous = handicap.start
+  var previous = asked.options().start
   for setting in trial.schedule.settings {
     expect 70 <= setting <= 100 and -2 <= setting - (previous else setting) <= 2
     previous = setting
@@ -101,9 +98,9 @@ test "a margin keeps the plant's limits, leaves nobody shorter, and only changes
 
   for substation in 0..3 {
     for hour in 0..24 {
-      won = plain.reading(substation, hour).shortfall()
+      won = unhedged.reading(substation, hour).shortfall()
         - trial.reading(substation, hour).shortfall()
-      before = plain.causes(substation, hour)
+      before = unhedged.causes(substation, hour)
       expect 0 <= won <= min(margin, before.forecast)
       expect trial.causes(substation, hour) == Causes { ..before, forecast: before.forecast - won }
     }

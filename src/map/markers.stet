@@ -43,7 +43,7 @@ pub fn draw(trial: Trial, frame: Frame, hour: Size) -> Html {
     reading = trial.reading(index, hour)
     marker = marker_for(trial, index, hour)
     var tooltip = "{substation.name}: needs {reading.need} °C, receives {reading.received} °C"
-    if marker is :underheated and trial.has_options() {
+    if marker is :underheated and not trial.options.is_empty() {
       Causes { ceiling, start, forecast } = trial.causes(index, hour)
       tooltip.add("; short by ceiling {ceiling} °C, by start {start} °C, by forecast {forecast} °C")
     }

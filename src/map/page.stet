@@ -1,6 +1,6 @@
 // One hour's SVG file.
 import markup
-import /src/trial { Trial, hour_label }
+import /src/trial { Options, Trial, hour_label }
 import /src/units { Degrees }
 import ./field
 import ./frame { Area, Frame, map_area }
@@ -30,7 +30,7 @@ pub fn draw(trial: Trial, layout: Layout, hour: Size) -> Text uses nothing {
 
   title = "Cold snap trial, {hour_label(hour)}"
   setting = trial.schedule.setting_at(hour * 60)
-  summary = "Seed {trial.weather.seed}{options_note(trial)} · "
+  summary = "Seed {trial.weather.seed}{options_note(trial.options)} · "
     + "plant set to {setting} °C · "
     + "{short.size.with_commas()} of {total.with_noun("substation", "substations")} underheated"
 
@@ -51,11 +51,11 @@ pub fn draw(trial: Trial, layout: Layout, hour: Size) -> Text uses nothing {
   svg.xml()
 }
 
-fn options_note(trial: Trial) -> Text {
+fn options_note(options: Options) -> Text {
   var note = ""
-  if trial.handicap.forecast is some(hours) { note.add(" · forecast {hours} h") }
-  if trial.handicap.start is some(start) { note.add(" · start {start} °C") }
-  if trial.margin is some(margin) { note.add(" · margin {margin} °C") }
+  if options.forecast is some(hours) { note.add(" · forecast {hours} h") }
+  if options.start is some(start) { note.add(" · start {start} °C") }
+  if options.margin is some(margin) { note.add(" · margin {margin} °C") }
   note
 }
 

@@ -1,5 +1,3 @@
-import /src/control { Handicap }
-import /src/margin { Margin }
 import /src/network { Network, Plant, Substation }
 import /src/samples { Sketch, network_of, still_climate, village }
 import /src/units { Meters }
@@ -37,13 +35,12 @@ test "any network within the ranges can be drawn" (
   drawn: [Substation; 2],
   climate: Climate,
   seed: u64,
-  asked: Handicap,
-  margin: Margin?,
+  asked: Options,
 ) {
   substations = List.filled_by(2, at => Substation { ..drawn[at], name: "S{at}" })
   start = asked.start.map(start => min(max(start, plant.floor_c), plant.ceiling_c))
-  handicap = Handicap { ..asked, start }
-  trial = Trial(Network { plant, substations, climate }, 1, seed, handicap, margin)
+  options = Options { ..asked, start }
+  trial = Trial(Network { plant, substations, climate }, 1, seed, options)
   svg = page_of(trial, 23)
   expect marked(svg, "underheated").size + marked(svg, "supplied").size == 2
   expect svg.contains(`class="band"`)
@@ -67,38 +64,41 @@ test "the heading names the underheated, worst first" {
 }
 
 test "the heading names the forecast and the start, where given" {
-  (handicap, named) = each(
-    (Handicap {}, ""),
-    (Handicap { forecast: 0 }, " · forecast 0 h"),
-    (Handicap { start: 78.5 }, " · start 78.50 °C"),
-    (Handicap { forecast: 12, start: 70 }, " · forecast 12 h · start 70.00 °C"),
+  (options, named) = each(
+    (Options {}, ""),
+    (Options { forecast: 0 }, " · forecast 0 h"),
+    (Options { start: 78.5 }, " · start 78.50 °C"),
+    (Options { forecast: 12, start: 70 }, " · forecast 12 h · start 70.00 °C"),
   )
-  expect page_of(Trial(village(), 1, 7, handicap), 0).contains(">Seed 7{named} · plant set to ")
+  expect page_of(Trial(village(), 1, 7, options), 0).contains(">Seed 7{named} · plant set to ")
 }
 
 test "the heading names the margin after the other options" {
-  (handicap, margin, named) = each<(Handicap, Margin, Str)>(
-    (Handicap {}, 0, "margin 0.00 °C"),
-    (Handicap { forecast: 12, start: 70 }, 2.5, "forecast 12 h · start 70.00 °C · margin 2.50 °C"),
+  (options, named) = each(
+    (Options { margin: 0 }, "margin 0.00 °C"),
+    (
+      Options { forecast: 12, start: 70, margin: 2.5 },
+      "forecast 12 h · start 70.00 °C · margin 2.50 °C",
+    ),
   )
-  expect page_of(Trial(village(), 1, 7, handicap, margin), 0)
+  expect page_of(Trial(village(), 1, 7, options), 0)
     .contains("y=\"47\">Seed 7 · {named} · plant set to ")
 }
 
 test "a heading that a margin makes too long is squeezed to the map's width" {
   var network = village()
   network.plant.floor_c = -1000
-  handicap = Handicap { forecast: 240, start: -1000 }
+  options = Options { forecast: 240, start: -1000 }
   seed = u64.max_value()
-  expect page_of(Trial(network, 1, seed, handicap, 20), 0)
+  expect page_of(Trial(network, 1, seed, Options { ..options, margin: 20 }), 0)
     .contains("textLength=\"760\" lengthAdjust=\"spacingAndGlyphs\">Seed {seed} · ")
-  expect not page_of(Trial(network, 1, seed, handicap), 0).contains("textLength")
+  expect not page_of(Trial(network, 1, seed, options), 0).contains("textLength")
 }
 
 test "with a margin alone, the markers follow the hotter schedule, and give the causes" {
   var network = village()
   network.climate = still_climate(-14)
-  trial = Trial(network, 1, 7, margin: 3)
+  trial = Trial(network, 1, 7, Options { margin: 3 })
   expect page_of(trial, 0).contains(
     "<title>Farm: needs 104.00 °C, receives 100.00 °C; "
       + "short by ceiling 4.00 °C, by start 0.00 °C, by forecast 0.00 °C</title>"
@@ -108,10 +108,10 @@ test "with a margin alone, the markers follow the hotter schedule, and give the 
   expect page_of(trial, 23).contains("<title>Mill: needs 81.00 °C, receives 99.00 °C</title>")
 }
 
-test "with a handicap, only an underheated marker's tooltip gives the causes" {
+test "with a start, only an underheated marker's tooltip gives the causes" {
   var network = village()
   network.climate = still_climate(-14)
-  svg = page_of(Trial(network, 1, 7, Handicap { start: 85 }), 0)
+  svg = page_of(Trial(network, 1, 7, Options { start: 85 }), 0)
   expect svg.contains("<title>Mill: needs 81.00 °C, receives 85.00 °C</title>")
   expect svg.contains(
     "<title>Farm: needs 104.00 °C, receives 85.00 °C; "

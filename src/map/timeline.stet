@@ -55,13 +55,13 @@ pub fn Timeline.draw(self, trial: Trial, hour: Size) -> Html {
   count = min(most_hours, trial.hours - first)
   hour_width = chart_area.width / F64(min(most_hours, trial.hours))
   settings = List.filled_by(count, at => trial.schedule.setting_at((first + at) * 60))
-  best_case: Html = if trial.has_options() {
+  best_case: Html = if trial.options.is_empty() {
+    ""
+  } else {
     @draw_best_case(
       List.filled_by(count, at => trial.best_case.setting_at((first + at) * 60)),
       hour_width,
     )
-  } else {
-    ""
   }
 
   Area { left, top, width, height } = chart_area

@@ -1,5 +1,5 @@
-import /src/control { Handicap }
 import /src/samples { village }
+import /src/trial { Options }
 
 test "the chart holds the plant's limits and the highest need of each hour" (seed: u64) {
   trial = Trial(village(), 2, seed)
@@ -24,9 +24,9 @@ test "a long trial shows the five days that the hour is in" {
   }
 }
 
-test "with a handicap, the chart also draws and names the best case" {
+test "with a forecast or a start, the chart also draws and names the best case" {
   best = Trial(village(), 7, 1)
-  trial = Trial(village(), 7, 1, each(Handicap { forecast: 0 }, Handicap { start: 70 }))
+  trial = Trial(village(), 7, 1, each(Options { forecast: 0 }, Options { start: 70 }))
   hour = each(0, 120)
   best_svg = Timeline.of(best).draw(best, hour).xml()
   svg = Timeline.of(trial).draw(trial, hour).xml()
@@ -38,7 +38,7 @@ test "with a handicap, the chart also draws and names the best case" {
 }
 
 test "with a margin alone, the chart draws the hotter settings and the best case's" {
-  (best, trial) = (Trial(village(), 1, 7), Trial(village(), 1, 7, margin: 2))
+  (best, trial) = (Trial(village(), 1, 7), Trial(village(), 1, 7, Options { margin: 2 }))
   timeline = Timeline.of(trial)
   svg = timeline.draw(trial, 0).xml()
   expect trial.schedule != best.schedule

@@ -10,24 +10,31 @@ pub proof fn unknown_weather_is_ignored(
   loads: [Load],
   other_loads: [Load],
   hours: Size,
-  handicap: Handicap,
+  forecast: Forecast?,
+  start: Celsius?,
   now: Size,
 ) {
-  require is_steered(one, plant, loads, hours, handicap) and one.starts_just_in_time(loads)
-  require is_steered(other, plant, other_loads, hours, handicap)
+  require is_steered(one, plant, loads, hours, forecast, start) and one.starts_just_in_time(loads)
+  require is_steered(other, plant, other_loads, hours, forecast, start)
     and other.starts_just_in_time(other_loads)
   require now < one.settings.size
-  require are_alike_until(
-    loads,
-    other_loads,
-    last_known(handicap.forecast, now - one.lead_hours, hours),
-  )
+  require are_alike_until(loads, other_loads, last_known(forecast, now - one.lead_hours, hours))
   claim one.lead_hours == other.lead_hours
   claim every at in 0..=now { one.settings[at] == other.settings[at] }
 
-  last = last_known(handicap.forecast, now - one.lead_hours, hours)
+  last = last_known(forecast, now - one.lead_hours, hours)
   if now > 0 {
-    unknown_weather_is_ignored(one, other, plant, loads, other_loads, hours, handicap, now - 1)
+    unknown_weather_is_ignored(
+      one,
+      other,
+      plant,
+      loads,
+      other_loads,
+      hours,
+      forecast,
+      start,
+      now - 1,
+    )
   }
 
   alike_needs_are_met_alike(
@@ -76,23 +83,24 @@ pub proof fn known_need_is_not_missed(
   plant: Plant,
   loads: [Load],
   hours: Size,
-  handicap: Handicap,
+  forecast: Forecast?,
+  start: Celsius?,
   now: Size,
   substation: Size,
   minute: Size,
 ) {
-  require heats_in_time(schedule, plant, loads, hours, handicap)
+  require heats_in_time(schedule, plant, loads, hours, forecast, start)
   require rival.lead_hours == schedule.lead_hours and rival.settings.size == schedule.settings.size
-  require keeps_limits(rival, plant, handicap.start) and now < rival.settings.size
+  require keeps_limits(rival, plant, start) and now < rival.settings.size
   require every at in 0..now { rival.settings[at] == schedule.settings[at] }
   require substation < loads.size
-  require minute / 60 <= last_known(handicap.forecast, now - schedule.lead_hours, hours)
+  require minute / 60 <= last_known(forecast, now - schedule.lead_hours, hours)
   claim schedule.sent_for(loads[substation], minute)
     >= min(loads[substation].needs[minute / 60], rival.sent_for(loads[substation], minute))
 
   sent = sent_at(schedule.lead_hours, loads[substation], minute)
   if sent >= now {
-    keeps_pace(schedule, rival, plant, loads, hours, handicap, now, substation, minute, sent)
+    keeps_pace(schedule, rival, plant, loads, hours, forecast, start, now, substation, minute, sent)
   }
 }
 
@@ -104,18 +112,19 @@ proof fn keeps_pace(
   plant: Plant,
   loads: [Load],
   hours: Size,
-  handicap: Handicap,
+  forecast: Forecast?,
+  start: Celsius?,
   now: Size,
   substation: Size,
   minute: Size,
   at: Int,
 ) {
-  require heats_in_time(schedule, plant, loads, hours, handicap)
+  require heats_in_time(schedule, plant, loads, hours, forecast, start)
   require rival.lead_hours == schedule.lead_hours and rival.settings.size == schedule.settings.size
-  require keeps_limits(rival, plant, handicap.start) and now < rival.settings.size
+  require keeps_limits(rival, plant, start) and now < rival.settings.size
   require every earlier in 0..now { rival.settings[earlier] == schedule.settings[earlier] }
   require substation < loads.size
-  require minute / 60 <= last_known(handicap.forecast, now - schedule.lead_hours, hours)
+  require minute / 60 <= last_known(forecast, now - schedule.lead_hours, hours)
   require now <= at <= sent_at(schedule.lead_hours, loads[substation], minute)
   claim schedule.settings[at] >= rival.settings[at]
     or ramped(
@@ -125,7 +134,19 @@ proof fn keeps_pace(
     ) >= wanted(plant, loads[substation], minute / 60)
 
   if at > now {
-    keeps_pace(schedule, rival, plant, loads, hours, handicap, now, substation, minute, at - 1)
+    keeps_pace(
+      schedule,
+      rival,
+      plant,
+      loads,
+      hours,
+      forecast,
+      start,
+      now,
+      substation,
+      minute,
+      at - 1,
+    )
   }
 }
 

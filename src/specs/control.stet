@@ -70,7 +70,8 @@ pub spec fn is_steered(
   plant: Plant,
   loads: [Load],
   hours: Int,
-  handicap: Handicap,
+  forecast: Forecast?,
+  start: Celsius?,
 ) -> Bool {
   Schedule { lead_hours, settings } = schedule
   hours > 0
@@ -78,16 +79,16 @@ pub spec fn is_steered(
     and stays_in_range(settings, plant)
     and (every load in loads { load.needs.size == hours and load.delay <= lead_hours * 60 })
     and every at in 0..settings.size {
-      if at < lead_hours and handicap.start is some(start) {
-        settings[at] == start
+      if at < lead_hours and start is some(held) {
+        settings[at] == held
       } else {
         is_chosen(
           plant,
           loads,
           lead_hours,
-          last_known(handicap.forecast, at - lead_hours, hours),
+          last_known(forecast, at - lead_hours, hours),
           at,
-          held_before(settings, at, handicap.start),
+          held_before(settings, at, start),
           settings[at].units,
         )
       }
@@ -101,19 +102,20 @@ pub spec fn heats_in_time(
   plant: Plant,
   loads: [Load],
   hours: Int,
-  handicap: Handicap,
+  forecast: Forecast?,
+  start: Celsius?,
 ) -> Bool {
   Schedule { lead_hours, settings } = schedule
   hours > 0
     and settings.size == lead_hours + hours
     and (every load in loads { load.needs.size == hours and load.delay <= lead_hours * 60 })
     and every at in 0..settings.size {
-      last = last_known(handicap.forecast, at - lead_hours, hours)
-      if at < lead_hours and handicap.start is some(start) {
-        settings[at] == start
+      last = last_known(forecast, at - lead_hours, hours)
+      if at < lead_hours and start is some(held) {
+        settings[at] == held
       } else {
         could_meet(plant, loads, lead_hours, last, at, settings[at].units)
-          or held_before(settings, at, handicap.start) is some(from)
+          or held_before(settings, at, start) is some(from)
             and settings[at] == from + plant.ramp_c_per_hour
       }
     }
