@@ -45,14 +45,47 @@ fn is_map_name(name: Str) -> Bool {
 
 fn path_in(folder: Path, name: Str) -> Path { "{folder}/{name}" }
 
-// The limits let a link out of the folder lead only to the network file. So one that's denied leads
-// somewhere else, and no save will follow it.
+// Whether this path in the folder is the network file, or a link to it.
 fn is_network(path: Path, network_file: Path) -> Bool {
-  io.is_same_file(path.any_links(), network_file) catch io.Error { reason: :denied, .. } { false }
+  io.is_same_file(path.any_links(), network_file) catch io.Error { reason: :denied, .. } {
+    // Outside the folder, the program is only allowed to read the network file. So a link that it's
+    // denied leads to some other file. That file is safe too, since a save never follows a link.
+    false
+  }
 }
 
-// Replaces an earlier trial's maps. It refuses to start if one is the network file, or if any would
-// be left over, since they'd look like part of this trial.
+// Fails if saving maps with these names would replace or remove the network file.
+fn guard_network(folder: Path, names: [Text], found: [Text], network_file: Path) {
+  // A save also removes what it takes for the hidden file of an earlier, unfinished one.
+  at_risk = names + found.filter(name => file_trees.is_unfinished(name))
+  for at, name in at_risk {
+    invariant every seen in 0..at {
+      is_network(path_in(folder, at_risk[seen]), network_file) returned false
+    }
+
+    if is_network(path_in(folder, name), network_file) { fail NetworkInTheWay { name } }
+  }
+}
+
+// Fails if a map that was found wouldn't be replaced, since it would look like part of this trial.
+// The network file isn't a map, whatever its name.
+fn refuse_leftovers(folder: Path, names: [Text], found: [Text], network_file: Path) {
+  replaced = Set.of(names)
+  for name in found {
+    if replaced.has(name) or not is_map_name(name) { continue }
+    if not is_network(path_in(folder, name), network_file) { fail LeftoverMap { name } }
+  }
+}
+
+fn draw_and_save(trial: Trial, folder: Path, names: [Text]) {
+  layout = page.Layout.of(trial)
+  for hour, name in names {
+    // The seed can make a map again, so it isn't worth a sync.
+    io.save(path_in(folder, name), page.draw(trial, layout, hour), durable: false)
+  }
+}
+
+// Replaces an earlier trial's maps, after waiting for any other run that's using the folder.
 pub fn save_maps(trial: Trial, folder: Path, network_file: Path) {
   // Nothing is removed or renamed, and no map is lost without a failure.
   claim never uses files except [io.make_folders, io.lock, io.list_names, io.is_same_file, io.save]
@@ -67,26 +100,7 @@ pub fn save_maps(trial: Trial, folder: Path, network_file: Path) {
 
   names = file_names(trial.hours)
   found = io.list_names(folder)
-
-  // A save also removes what it takes for the hidden file of an earlier, unfinished one.
-  at_risk = names + found.filter(name => file_trees.is_unfinished(name))
-  for at, name in at_risk {
-    invariant every seen in 0..at {
-      is_network(path_in(folder, at_risk[seen]), network_file) returned false
-    }
-
-    if is_network(path_in(folder, name), network_file) { fail NetworkInTheWay { name } }
-  }
-
-  replaced = Set.of(names)
-  for name in found {
-    if replaced.has(name) or not is_map_name(name) { continue }
-    if not is_network(path_in(folder, name), network_file) { fail LeftoverMap { name } }
-  }
-
-  layout = page.Layout.of(trial)
-  for hour, name in names {
-    // The seed can make a map again, so it isn't worth a sync.
-    io.save(path_in(folder, name), page.draw(trial, layout, hour), durable: false)
-  }
+  guard_network(folder, names, found, network_file)
+  refuse_leftovers(folder, names, found, network_file)
+  draw_and_save(trial, folder, names)
 }
