@@ -26,8 +26,8 @@ pub fn Area.overlaps(self, other: Area) -> Bool {
 
 pub const map_area = Area { left: 24.0, top: 72.0, width: 760.0, height: 560.0 }
 
-// Room for the labels of the outermost substations.
-const margin = 60.0
+// In pixels, room for the labels of the outermost substations.
+const padding = 60.0
 
 // Fits a network into the map, with north up and one scale for both axes.
 pub type Frame { center: Place, pub readonly meters_per_pixel: F64 }
@@ -42,8 +42,8 @@ pub fn Frame.around(network: Network) -> Frame {
   }
 
   to_fit = max(
-    (east - west) / (map_area.width - 2.0 * margin),
-    (north - south) / (map_area.height - 2.0 * margin),
+    (east - west) / (map_area.width - 2.0 * padding),
+    (north - south) / (map_area.height - 2.0 * padding),
   )
   Frame {
     center: Place { east: (west + east) / 2.0, north: (south + north) / 2.0 },
@@ -58,6 +58,19 @@ pub fn Frame.pixel_of(self, place: Place) -> Pixel {
   }
 }
 
+// The middle of each marker. The substations' are in the network's order.
+pub data Positions { plant: Pixel, substations: List<Pixel> }
+
+// Every place is measured from the plant.
+const plant_place = Place { east: 0.0, north: 0.0 }
+
+pub fn Frame.positions_of(self, network: Network) -> Positions {
+  Positions {
+    plant: @pixel_of(plant_place),
+    substations: network.substations.map(substation => @pixel_of(network.place_of(substation))),
+  }
+}
+
 pub fn Frame.place_of(self, pixel: Pixel) -> Place {
   Place {
     east: @center.east + (pixel.x - map_area.left - map_area.width / 2.0) * @meters_per_pixel,
@@ -65,5 +78,8 @@ pub fn Frame.place_of(self, pixel: Pixel) -> Place {
   }
 }
 
+// The SVG's coordinates are rounded to whole tenths of a pixel.
+pub fn tenths(coordinate: F64) -> F64 { (coordinate * 10.0).round() }
+
 // A coordinate as the SVG has it.
-pub fn px(coordinate: F64) -> F64 { (coordinate * 10.0).round() / 10.0 }
+pub fn px(coordinate: F64) -> F64 { tenths(coordinate) / 10.0 }

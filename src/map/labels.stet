@@ -2,8 +2,7 @@
 import markup
 import /src/network { Network }
 import /src/trial { Trial }
-import /src/weather { Place }
-import ./frame { Area, Frame, Pixel, map_area, px }
+import ./frame { Area, Pixel, Positions, map_area, px, tenths }
 import ./lettering
 
 pub data Label { substation: Size, area: Area }
@@ -38,7 +37,7 @@ fn choices(at: Pixel, plant: Pixel, width: F64) -> [Area; 4] {
 // A point as the SVG has it, in whole tenths of a pixel, so that distances compare exactly.
 data Drawn { x: F64, y: F64 }
 
-fn Drawn.at(x: F64, y: F64) -> Drawn { Drawn { x: (x * 10.0).round(), y: (y * 10.0).round() } }
+fn Drawn.at(x: F64, y: F64) -> Drawn { Drawn { x: tenths(x), y: tenths(y) } }
 
 fn Drawn.squared_distance(self, other: Drawn) -> F64 {
   (across, down) = (@x - other.x, @y - other.y)
@@ -58,14 +57,13 @@ fn is_plainly_nearest(label: Area, markers: [Drawn], own: Size) -> Bool {
 
 // A label keeps its place in every hour. It's left out if on every side it has no room or could be
 // taken for another marker's, and the marker's tooltip still has the name.
-pub fn arrange(network: Network, frame: Frame) -> List<Label> {
-  plant = frame.pixel_of(Place { east: 0.0, north: 0.0 })
-  spots = network.substations.map(substation => frame.pixel_of(network.place_of(substation)))
-  markers = (spots + [plant]).map(at => Drawn.at(at.x, at.y))
-  var taken = (spots + [plant]).map(at => marker_area(at)), labels = List<Label>()
+pub fn arrange(network: Network, positions: Positions) -> List<Label> {
+  spots = positions.substations + [positions.plant]
+  markers = spots.map(at => Drawn.at(at.x, at.y))
+  var taken = spots.map(at => marker_area(at)), labels = List<Label>()
   for index, substation in network.substations {
     width = max(lettering.width_of(substation.name), narrowest_label)
-    for area in choices(spots[index], plant, width) {
+    for area in choices(spots[index], positions.plant, width) {
       if not map_area.holds(area) or not is_plainly_nearest(area, markers, index) { continue }
       if taken.any(other => other.overlaps(area)) { continue }
       taken.push(area)

@@ -1,10 +1,15 @@
 import /src/network { Network, Substation }
 import /src/samples { village }
 import /src/units { Meters }
+import ./frame { Frame }
+
+fn labels_of(network: Network) -> List<Label> {
+  arrange(network, Frame.around(network).positions_of(network))
+}
 
 test "a label gives the shortfall, or else the weather" {
   trial = Trial(village(), 1, 7)
-  svg = draw(trial, arrange(trial.network, Frame.around(trial.network)), 23)
+  svg = draw(trial, labels_of(trial.network), 23)
   [mill, farm] = svg.text().lines() else panic("both labels have room")
   expect mill.contains(">Mill<") and mill.contains(" °C out<")
   expect farm.contains(">Farm<") and farm.contains(">{trial.reading(1, 23).need - 100} °C short<")
@@ -15,7 +20,7 @@ test "labels stay on the map, and off each other and the markers" (spots: List<(
   mill = network.substations[0]
   network.substations = spots.map(((x, y)) => Substation { ..mill, x_m: Meters(x), y_m: Meters(y) })
   frame = Frame.around(network)
-  labels = arrange(network, frame)
+  labels = labels_of(network)
   for at, label in labels {
     expect map_area.holds(label.area)
     expect not labels[..at].any(other => other.area.overlaps(label.area))
@@ -40,7 +45,7 @@ fn first_label_offset(spots: [(Meters, Meters)]) -> (F64, F64)? {
   network = network_at(spots)
   frame = Frame.around(network)
   at = frame.pixel_of(network.place_of(network.substations[0]))
-  area = (try arrange(network, frame).first_where(label => label.substation == 0)).area
+  area = (try labels_of(network).first_where(label => label.substation == 0)).area
   (area.left + area.width / 2.0 - at.x, at.y - area.top - area.height / 2.0)
 }
 

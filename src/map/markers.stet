@@ -1,9 +1,7 @@
 // The plant, its pipes and the substations.
 import markup
-import /src/network { Network }
 import /src/trial { Causes, Trial }
-import /src/weather { Place }
-import ./frame { Frame, Pixel, px }
+import ./frame { Pixel, Positions, px }
 
 // The two differ in shape as well as color, so that they can be told apart in print.
 pub type Marker = supplied | underheated
@@ -22,24 +20,23 @@ pub fn Marker.outline(self, at: Pixel) -> Text {
   }
 }
 
-pub fn draw_pipes(network: Network, frame: Frame) -> Html {
-  plant = frame.pixel_of(Place { east: 0.0, north: 0.0 })
+pub fn draw_pipes(positions: Positions) -> Html {
+  Positions { plant, substations } = positions
   var pipes = ""
-  for substation in network.substations {
-    at = frame.pixel_of(network.place_of(substation))
+  for at in substations {
     pipes.add("M{px(plant.x)} {px(plant.y)}L{px(at.x)} {px(at.y)}")
   }
 
   // Many pipes would hide the weather.
-  opacity = (8.0 / F64(network.substations.size)).clamp(0.05, 0.35)
+  opacity = (8.0 / F64(substations.size)).clamp(0.05, 0.35)
   "<path class=\"pipe\" stroke-opacity=\"{opacity.to_fixed(2)}\" d=\"{pipes}\"/>\n"
 }
 
-pub fn draw(trial: Trial, frame: Frame, hour: Size) -> Html {
-  plant = frame.pixel_of(Place { east: 0.0, north: 0.0 })
+pub fn draw(trial: Trial, positions: Positions, hour: Size) -> Html {
+  plant = positions.plant
   var supplied = List<Html>(), underheated = List<Html>()
   for index, substation in trial.network.substations {
-    at = frame.pixel_of(trial.network.place_of(substation))
+    at = positions.substations[index]
     reading = trial.reading(index, hour)
     marker = marker_for(trial, index, hour)
     var tooltip = "{substation.name}: needs {reading.need} °C, receives {reading.received} °C"

@@ -3,7 +3,7 @@ import markup
 import /src/trial { Options, Trial, hour_label }
 import /src/units { Degrees }
 import ./field
-import ./frame { Area, Frame, map_area }
+import ./frame { Area, Frame, Positions, map_area }
 import ./labels { Label, arrange }
 import ./legend
 import ./lettering
@@ -17,11 +17,17 @@ const color_key_area = Area { left: 504.0, top: 644.0, width: 280.0, height: 12.
 const most_summary_chars = 138
 
 // What's the same in every hour's map.
-pub type Layout { frame: Frame, labels: List<Label>, timeline: Timeline }
+pub type Layout { frame: Frame, positions: Positions, labels: List<Label>, timeline: Timeline }
 
 pub fn Layout.of(trial: Trial) -> Layout uses nothing {
   frame = Frame.around(trial.network)
-  Layout { frame, labels: arrange(trial.network, frame), timeline: Timeline.of(trial) }
+  positions = frame.positions_of(trial.network)
+  Layout {
+    frame,
+    positions,
+    labels: arrange(trial.network, positions),
+    timeline: Timeline.of(trial),
+  }
 }
 
 pub fn draw(trial: Trial, layout: Layout, hour: Size) -> Text uses nothing {
@@ -43,8 +49,8 @@ pub fn draw(trial: Trial, layout: Layout, hour: Size) -> Text uses nothing {
     {draw_summary(summary)}
     <text class="roll" x="24" y="63">{roll_call(short)}</text>
     {field.draw(trial.weather, layout.frame, hour)}{field.draw_key(trial.weather.climate, layout.frame, color_key_area)}
-    {markers.draw_pipes(trial.network, layout.frame)}{labels.draw(trial, layout.labels, hour)}
-    {markers.draw(trial, layout.frame, hour)}
+    {markers.draw_pipes(layout.positions)}{labels.draw(trial, layout.labels, hour)}
+    {markers.draw(trial, layout.positions, hour)}
     {legend.draw(layout.frame)}{layout.timeline.draw(trial, hour)}</svg>
 
     """
@@ -61,12 +67,13 @@ fn options_note(options: Options) -> Text {
 
 // A long seed with all three options would run off the page, so that line is squeezed to fit.
 fn draw_summary(summary: Str) -> Html {
-  if summary.char_count() <= most_summary_chars {
-    return "<text class=\"note\" x=\"24\" y=\"47\">{summary}</text>"
-  }
+  is_too_long = summary.char_count() > most_summary_chars
+  length: F64? = if is_too_long { map_area.width } else { none }
+  adjust: Str? = if is_too_long { "spacingAndGlyphs" } else { none }
 
+  // An attribute that's none is left out.
   """
-    <text class="note" x="24" y="47" textLength="{map_area.width}" lengthAdjust="spacingAndGlyphs">{summary}</text>
+    <text class="note" x="24" y="47" textLength="{length}" lengthAdjust="{adjust}">{summary}</text>
     """
 }
 
