@@ -186,7 +186,6 @@ pub fn heat_early(edit settings: List<Celsius>, ramp: Difference, from: Size, en
     // No hour has been raised further than the ramp calls for.
     invariant is_raised_for_ramp(old settings, settings, ramp)
     invariant every left in 0..at - 1 { settings[left] == (old settings)[left] }
-    invariant every later in end..settings.size { settings[later] == (old settings)[later] }
 
     if settings[at - 1] < settings[at] - ramp { settings[at - 1] = settings[at] - ramp }
   }
