@@ -415,7 +415,7 @@ def run(days, folder, *options):
     return subprocess.run(command, check=True, capture_output=True, encoding="utf-8").stdout
 
 
-def audit(folder, count, days, reach_east, reach_north, handicaps, margin):
+def audit(folder, count, days, reach_east, reach_north, forecasts_and_starts, margin):
     rng = random.Random(1)
     substations = [invent_substation(rng, number, reach_east, reach_north) for number in range(count)]
     with open("network.json", "w") as file:
@@ -444,13 +444,13 @@ def audit(folder, count, days, reach_east, reach_north, handicaps, margin):
 
     model = functools.cache(functools.partial(model_settings, maps, substations))
     maps_with = functools.partial(audit_options, maps, substations, names, model)
-    for forecast, start in handicaps:
+    for forecast, start in forecasts_and_starts:
         plain_maps = maps if (forecast, start) == (None, None) else maps_with(forecast, start)
         check_margin_does_no_harm(maps_with(forecast, start, margin, plain_maps), plain_maps)
 
 
 # The city is crowded, and its last chart is only part full. The valley is wide, and has one chart.
 audit("city", count=300, days=12, reach_east=9000, reach_north=9000,
-      handicaps=[(3, Decimal("81.25"))], margin=Decimal("0.40"))
+      forecasts_and_starts=[(3, Decimal("81.25"))], margin=Decimal("0.40"))
 audit("valley", count=9, days=2, reach_east=4000, reach_north=900,
-      handicaps=[(None, None), (0, None), (None, Decimal("75.00"))], margin=Decimal("1.25"))
+      forecasts_and_starts=[(None, None), (0, None), (None, Decimal("75.00"))], margin=Decimal("1.25"))
