@@ -27,7 +27,6 @@
 
 ### The plant
 - Without `--start`, the plant's choices begin just early enough to fill the longest pipe, and the first is free of the ramp limit. With it, the first choice is at day 1 00:00.
-- The plant always knows the needs of the trial's first hour, even when it's filling the pipes further ahead than its forecast reaches.
 - A need counts toward the plant's aim until all of its water has left, and one above the ceiling counts as the ceiling.
 - A margin also raises the choices before the trial, and those at the floor.
 - A need is rounded up to 0.01 °C. A mean setting covers the trial's own hours, and is rounded to the nearest 0.01 °C, with halves going to the warmer, also below zero.

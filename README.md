@@ -75,7 +75,7 @@ An optional `"climate"` object, beside `"plant"`, can set any of these:
 
 Three options, alone or together, change how the plant is run. Degrees can have two decimal places.
 
-- `--forecast HOURS`, from 0 to 240, limits what the plant knows to the needs of this hour and the next HOURS. It expects the last of them to hold. **The forecast is exact as far as it reaches,** so a real one, which can be wrong, may miss more.
+- `--forecast HOURS`, from 0 to 240, limits what the plant knows to the needs of this hour and the next HOURS. It expects the last of them to hold. While it fills the pipes before the trial, it always knows the first hour's needs. **The forecast is exact as far as it reaches,** so a real one, which can be wrong, may miss more.
 - `--start DEGREES`, from the floor to the ceiling, fills every pipe with water of that temperature when the trial begins. The plant has to ramp from it.
 - `--margin DEGREES`, from 0 to 20, makes each setting that the plant chooses that much hotter than in the same run without it. **The plant's limits still hold,** so a margin stops at the ceiling, and from a start the plant gains it only as fast as it can ramp. It doesn't heat the water that a start leaves in the pipes.
 
